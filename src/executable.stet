@@ -1,0 +1,123 @@
+// TOY, an invented executable format that keeps only what a loader needs from ELF. Numbers are
+// little-endian, and a file starts with this header:
+//
+//   4 bytes  0x7f, 'T', 'O', 'Y'
+//   4 bytes  how many segments there are
+//   8 bytes  the entry point, which has to be in a code segment
+//
+// A record for each segment follows, in order of address:
+//
+//   8 bytes  its address, which is the start of any page but the first
+//   8 bytes  its size in memory
+//   4 bytes  where its bytes are in the file
+//   4 bytes  how many bytes it has in the file. The rest of the segment is zeros
+//   4 bytes  its access: 0 for code, 1 for read-only data, 2 for writable data
+
+import ./address { Address, Length, page_size, user_end }
+
+must only panic explicitly
+
+const magic: [u8; 4] = [0x7f, 'T', 'O', 'Y']
+const header_size = 16
+const record_size = 28
+
+pub type Access = code | read_only | writable
+
+// What's wrong with a file that can't be run.
+pub table Defect      | description: Str {
+  unknown_format      | "it's neither a TOY executable nor a script"
+  truncated           | "it ends too soon"
+  unknown_access      | "a segment has an unknown kind of access"
+  misplaced_segment   | "a segment is off a page boundary, on page zero or outside user memory"
+  overfull_segment    | "a segment has more bytes in the file than in memory"
+  overlapping_segment | "its segments overlap or are out of order"
+  bad_entry           | "its entry point isn't in a code segment"
+}
+
+pub data Segment { address: Address, size: Length, access: Access, offset: u32, stored_size: u32 }
+
+pub fn Segment.end(self) -> Int { @address + @size }
+
+pub fn Segment.has(self, address: Int) -> Bool { @address <= address < @end() }
+
+// A file that has passed every check. Like a mapping, it shares the file's bytes.
+pub type Executable {
+  pub readonly entry: Address,
+  pub readonly segments: List<Segment>,
+  pub readonly file: Frozen<List<u8>>,
+}
+
+pub fn parse(file: Frozen<List<u8>>) -> Executable fails Defect {
+  bytes = file.value[..]
+  if not bytes.starts_with(magic) { fail :unknown_format }
+  if bytes.size < header_size { fail :truncated }
+  count = Int(bytes.load_le32(4))
+  if header_size + count * record_size > bytes.size { fail :truncated }
+
+  var segments = List<Segment>()
+  for index in 0..count {
+    segment = parse_segment(bytes, header_size + index * record_size)
+    if segments.last() is some(below) and segment.address < below.end() {
+      fail :overlapping_segment
+    }
+
+    segments.push(segment)
+  }
+
+  entry = Address.of(bytes.load_le64(8)) else fail :bad_entry
+  if not segments.any(segment => segment.access is :code and segment.has(entry)) { fail :bad_entry }
+  Executable { entry, segments, file }
+}
+
+fn parse_segment(file: [u8], at: Size) -> Segment fails Defect {
+  require at + record_size <= file.size
+
+  address = Address.of(file.load_le64(at)) else fail :misplaced_segment
+  size = Length.of(file.load_le64(at + 8)) else fail :misplaced_segment
+  offset = file.load_le32(at + 16)
+  stored_size = file.load_le32(at + 20)
+  access = Access.all.get(file.load_le32(at + 24)) else fail :unknown_access
+
+  // Page zero stays unmapped, so that following a null pointer faults.
+  if address == 0 or address % page_size != 0 or address + size > user_end {
+    fail :misplaced_segment
+  }
+
+  if stored_size > size { fail :overfull_segment }
+  if Int(offset) + stored_size > file.size { fail :truncated }
+  Segment { address, size, access, offset, stored_size }
+}
+
+// Returns the byte that a segment puts at this address, if one does.
+pub fn Executable.byte_at(self, address: Int) -> u8? {
+  segment = try @segments.first_where(segment => segment.has(address))
+  at = address - segment.address
+  if at < segment.stored_size { @file.value[segment.offset + at] } else { 0 }
+}
+
+// A segment for `link` to write. In memory, `zeros` zero bytes follow its contents.
+pub data Section { address: Address, access: Access, contents: [u8], zeros: Length = 0 }
+
+// Writes a TOY file. It doesn't check the layout, so it can also make files that `parse` refuses.
+pub fn link(entry: Address, sections: [Section]) -> List<u8> {
+  var file = copy magic[..]
+  file.put_le32(field_of(sections.size))
+  file.put_le64(u64(entry))
+
+  var offset = field_of(header_size + sections.size * record_size)
+  for section in sections {
+    file.put_le64(u64(section.address))
+    file.put_le64(u64(section.contents.size + section.zeros))
+    file.put_le32(offset)
+    file.put_le32(field_of(section.contents.size))
+    file.put_le32(u32(Int(section.access)))
+    offset = field_of(section.contents.size + offset)
+  }
+
+  for section in sections { file.extend(section.contents) }
+  file
+}
+
+fn field_of(number: Int) -> u32 {
+  u32.of(number) else panic("a TOY file has to be under 4 GiB")
+}

@@ -26,6 +26,7 @@ pub type Access = code | read_only | writable
 // What's wrong with a file that can't be run.
 pub table Defect      | description: Str {
   unknown_format      | "it's neither a TOY executable nor a script"
+  bad_script_header   | "its #! line names no interpreter, or has a zero byte"
   truncated           | "it ends too soon"
   unknown_access      | "a segment has an unknown kind of access"
   misplaced_segment   | "a segment is off a page boundary, on page zero or outside user memory"

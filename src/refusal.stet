@@ -1,13 +1,23 @@
+import ./executable { Defect }
+
 // Why a call was refused. Whatever the reason, the process is as it was before the call.
 pub type Refusal =
   | too_large(Size)  // This holds the limit on arguments that was passed.
   | zero_byte
+  | not_found(List<u8>)  // These four hold the path at fault, which may be an interpreter's.
+  | not_permitted(List<u8>)
+  | bad_format(List<u8>, Defect)
+  | interpreter_loop(List<u8>)
 
 // Returns the name of the error that a Unix kernel would give.
 pub fn Refusal.errno(self) -> Str {
   match self {
     :too_large(_) => "E2BIG"
     :zero_byte => "EINVAL"
+    :not_found(_) => "ENOENT"
+    :not_permitted(_) => "EACCES"
+    :bad_format(_, _) => "ENOEXEC"
+    :interpreter_loop(_) => "ELOOP"
   }
 }
 
@@ -16,6 +26,10 @@ pub Refusal is Shown {
     match self {
       :too_large(limit) => "the arguments and environment need more than {limit} bytes"
       :zero_byte => "a string has a zero byte, which would cut it short"
+      :not_found(path) => "there's no file at {path.utf8_lossy()}"
+      :not_permitted(path) => "{path.utf8_lossy()} isn't marked as executable"
+      :bad_format(path, defect) => "{path.utf8_lossy()} can't be run: {defect.description}"
+      :interpreter_loop(path) => "the interpreters of {path.utf8_lossy()} lead back to it"
     }
   }
 }

@@ -1,0 +1,95 @@
+// Follows a file's `#!` headers, from interpreter to interpreter, until it reaches an executable.
+
+import ./executable { Defect, Executable }
+import ./refusal { Refusal }
+import ./stack
+
+must only panic explicitly
+
+const blanks = ascii_set(" \t")
+
+// A file in the caller's file system. Copies share the contents, which can't change.
+pub data File { contents: Frozen<List<u8>>, may_execute: Bool }
+
+pub fn File.new(take contents: List<u8>, may_execute: Bool = true) -> File {
+  File { contents: Frozen.of(contents), may_execute }
+}
+
+// A script's header, as places in its file so that the words needn't be copied out.
+type Script { file: Frozen<List<u8>>, path: Span, rest: Span }
+  where path.end <= file.value.size and rest.end <= file.value.size
+
+type Span { start: Size, end: Size } where start <= end
+
+fn Script.interpreter(self) -> [u8] { @file.value[@path.start..@path.end] }
+
+// This is empty if the header has no argument.
+fn Script.argument(self) -> [u8] { @file.value[@rest.start..@rest.end] }
+
+// Reads the first line of a script, or returns none for any other file. As on Linux, all that
+// follows the interpreter's path is one argument, even if it has spaces.
+fn parse_script(file: Frozen<List<u8>>) -> Script? fails Defect {
+  if not file.value.starts_with("#!") { return none }
+  line = file.value[..2 + file.value[2..].find_or_end('\n')]
+  path_start = line.skip(2, blanks)
+  path_end = path_start + line[path_start..].find_in_or_end(blanks)
+  if path_start == path_end or line.has(0) { fail :bad_script_header }
+
+  rest_start = line.skip(path_end, blanks)
+  rest_end = rest_start + line[rest_start..].trim_end_chars(blanks).size
+  Script {
+    file,
+    path: Span { start: path_start, end: path_end },
+    rest: Span { start: rest_start, end: rest_end },
+  }
+}
+
+// The scripts are in the order they were followed, so the last one names the executable.
+pub type Chain { scripts: List<Script>, pub readonly executable: Executable }
+
+// A chain has no limit on its length. But each script adds an argument, so a file system that
+// makes up endless scripts is stopped by `argument_bytes`.
+pub fn follow(path: [u8], argument_bytes: Size, open: fn([u8]) -> File?) -> Chain fails Refusal {
+  if path.has(0) { fail :zero_byte }
+
+  var scripts = List<Script>(), seen = Set<List<u8>>(), room = argument_bytes
+  loop {
+    decreases room
+
+    current = last_path(scripts, path)
+    file = open(current) else fail :not_found(current)
+    if not file.may_execute { fail :not_permitted(current) }
+
+    script = {
+      parse_script(file.contents)
+        else return Chain { executable: executable.parse(file.contents), scripts }
+    } catch defect {
+      fail :bad_format(current, defect)
+    }
+
+    if not seen.add(current) { fail :interpreter_loop(current) }
+    room = Size.of(room - stack.room_for(script.interpreter())) else fail :too_large(argument_bytes)
+    scripts.push(script)
+  }
+}
+
+// Returns the path that these scripts lead to, starting from `path`.
+fn last_path(scripts: [Script], path: [u8]) -> [u8] {
+  if scripts.last() is some(script) { script.interpreter() } else { path }
+}
+
+pub fn Chain.has_scripts(self) -> Bool { not @scripts.is_empty() }
+
+// Returns what the last interpreter is given: each header's words from the innermost out, then the
+// script's path in place of the caller's first argument, and then the caller's other arguments.
+pub fn Chain.interpreter_arguments(self, path: [u8], arguments: [[u8]]) -> List<[u8]> {
+  var all = List<[u8]>()
+  for script in reverse @scripts {
+    all.push(script.interpreter())
+    if not script.argument().is_empty() { all.push(script.argument()) }
+  }
+
+  all.push(path)
+  if not arguments.is_empty() { all.extend(arguments[1..]) }
+  all
+}

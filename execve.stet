@@ -3,7 +3,12 @@
 pub module
 
 import ./src/address
+import ./src/chain
 import ./src/executable
+import ./src/limits
+import ./src/program
+import ./src/refusal
+import ./src/stack
 
 pub type Length = address.Length
 
@@ -13,6 +18,12 @@ pub type Defect = executable.Defect
 pub type Executable = executable.Executable
 pub type Section = executable.Section
 pub type Segment = executable.Segment
+pub type File = chain.File
+pub type Limits = limits.Limits
+pub type Program = program.Program
+pub type Request = program.Request
+pub type Refusal = refusal.Refusal
+pub type Stack = stack.Stack
 
 // Writes a TOY executable, whose format is described in src/executable.stet. It doesn't check the
 // layout, so it can also make files that won't run. It panics if the file would reach 4 GiB.

@@ -93,3 +93,5 @@ pub fn Chain.interpreter_arguments(self, path: [u8], arguments: [[u8]]) -> List<
   if not arguments.is_empty() { all.extend(arguments[1..]) }
   all
 }
+
+pub fn Chain.into_executable(take self) -> Executable { take @executable }

@@ -87,3 +87,25 @@ pub fn Stack.byte_at(self, address: Int) -> u8? {
   if not (@floor <= address < user_end) { return none }
   if address < @pointer() { 0 } else { @bytes[address - @pointer()] }
 }
+
+// Reads the arguments as a program's startup code does, by following their pointers.
+pub fn Stack.arguments(self) -> List<[u8]> { @strings_listed_at(word_size) }
+
+pub fn Stack.environment(self) -> List<[u8]> { @strings_listed_at((@word_at(0) + 2) * word_size) }
+
+fn Stack.strings_listed_at(self, offset: Int) -> List<[u8]> {
+  var strings = List<[u8]>()
+  for at in offset..@bytes.size by word_size {
+    address = @word_at(at)
+    if address == 0 { break }
+    tail = @bytes.slice(address - @pointer(), @bytes.size) else panic("a string is off the stack")
+    strings.push(tail[..tail.find_or_end(0)])
+  }
+
+  strings
+}
+
+fn Stack.word_at(self, offset: Int) -> Address {
+  word = @bytes.le64(offset) else panic("a list of pointers runs off the stack")
+  Address.of(word) else panic("a word of a new stack is larger than any address")
+}

@@ -1,0 +1,51 @@
+// The work before the point of no return. Every check of a file or an argument is made here, and
+// the new memory is built here, without access to any process.
+
+import ./address { Address }
+import ./chain { File }
+import ./executable { Executable }
+import ./limits { Limits }
+import ./refusal { Refusal }
+import ./stack { Stack }
+
+must only panic explicitly
+
+// What to run. The strings are borrowed, and needn't be UTF-8.
+pub data Request {
+  path: [u8],
+  arguments: [[u8]],
+  environment: [[u8]] = [],
+  limits: Limits = Limits {},
+}
+
+// The memory that a program starts with.
+pub type Program {
+  pub readonly path: List<u8>,  // This is the path that was asked for, even if it's a script's.
+  pub readonly executable: Executable,
+  pub readonly stack: Stack,
+}
+
+// Finds the executable and builds its memory. `open` returns the file at a path, if there is one.
+pub fn Program.load(request: Request, open: fn([u8]) -> File?) -> Program fails Refusal {
+  Request { path, arguments, environment, limits } = request
+  found = chain.follow(path, limits.argument_bytes, open)
+  entry = found.executable.entry
+  new_stack = if found.has_scripts() {
+    stack.build(found.interpreter_arguments(path, arguments), environment, entry, limits)
+  } else {
+    stack.build(arguments, environment, entry, limits)
+  }
+
+  if found.executable.segments.any(segment => segment.end() > new_stack.floor) {
+    fail :no_room_for_stack
+  }
+
+  Program { path, executable: found.into_executable(), stack: new_stack }
+}
+
+pub fn Program.entry(self) -> Address { @executable.entry }
+
+// Returns the byte that the program would read at this address, or none if it would fault.
+pub fn Program.byte_at(self, address: Int) -> u8? {
+  @stack.byte_at(address) else @executable.byte_at(address)
+}

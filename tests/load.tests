@@ -1,0 +1,66 @@
+import execve { File, Limits, Program, Request }
+import ./helpers { executable_at, load, open }
+
+test "a program's code and strings are in its memory" {
+  request = Request { path: "/sh", arguments: ["sh", "", "-c"], environment: ["A=1", "B=2"] }
+  program = Program.load(request, open)
+  expect program.entry() == 0x2000
+  expect program.byte_at(0x2000) == 's' and program.byte_at(program.stack.pointer()) == 3
+  expect program.stack.arguments() == request.arguments
+  expect program.stack.environment() == request.environment
+  expect program.byte_at(each(Int.min_value(), 0, 0x2002, 1 << 47, Int.max_value())) is none
+}
+
+test "no argument is made up for a program that's given none" {
+  expect load("/sh").stack.arguments().is_empty() and load("/sh").stack.environment().is_empty()
+}
+
+test "a script runs its last interpreter, and the stack has each string once" {
+  program = load("/nested", ["dropped", "x"])
+  expect program.path == "/nested".bytes and program.entry() == 0x2000
+  expect program.stack.bytes[14 * 8..] == "\0\0\0\0\0\0\0/sh\0-e\0/script\0/nested\0x\0".bytes
+}
+
+type NonZero = u8 where it != 0
+
+test "any bytes arrive in order, directly or through scripts" (given: List<List<NonZero>>) {
+  owned = given.map(string => string.map(byte => u8(byte)))
+  strings = owned.map(string => string[..])
+  name: List<[u8]> = ["name"]
+  interpreters: List<[u8]> = ["/sh", "-e", "/script", "/nested"]
+  arguments = name + strings
+  environment = strings.reversed()
+  for (path, front) in [("/sh", name), ("/nested", interpreters)] {
+    program = Program.load(Request { path, arguments, environment }, open)
+    expect program.stack.arguments() == front + strings
+    expect program.stack.environment() == environment
+  }
+}
+
+test "the limit counts what a header adds, and not the argument that it replaces" {
+  // "/sh", "-e", "/script" and "x" have 13 bytes, and each counts 9 more.
+  name = "n".repeat(each(0, 100))
+  request = Request { path: "/script", arguments: [name.bytes, "x"] }
+  expect Program.load(Request { ..request, limits: Limits { argument_bytes: 49 } }, open) succeeds
+  expect Program.load(
+    Request { ..request, limits: Limits { argument_bytes: 48 } },
+    open,
+  ) fails :too_large(48)
+}
+
+fn load_below_stack(stack_bytes: Int) -> Program {
+  limits = Limits { argument_bytes: 0, stack_bytes }
+  Program.load(Request { path: "/high", arguments: [], limits }, open)
+}
+
+test "a segment may touch the stack, but not overlap it" {
+  expect load_below_stack(4096) succeeds
+  expect load_below_stack(8192) fails :no_room_for_stack
+}
+
+test "a damaged file is refused, or has code at its entry point" (damage: List<(u8, u8)>) {
+  var file = executable_at(0x1000, "some code")
+  for (at, byte) in damage { file[at % file.size] = byte }
+  program = Program.load(Request { path: "/a", arguments: [] }, _ => File(file)) catch _ { return }
+  expect program.byte_at(program.entry()) is not none and program.byte_at(0) is none
+}

@@ -1,0 +1,56 @@
+// A process's table of open descriptors.
+
+must only panic explicitly
+
+// The caller's own number for an open file, such as its index in a kernel's file table.
+pub type OpenFile = Int
+
+pub data Descriptor { file: OpenFile, close_on_exec: Bool = false }
+
+// Marked descriptors are kept apart from the others, so that closing them all takes one step and
+// no memory. That's done after the point of no return, where nothing may fail.
+pub type Descriptors { kept: Map<Size, OpenFile> = Map(), marked: Map<Size, OpenFile> = Map() }
+  claim every number, _ in @marked { not @kept.has(number) }
+
+pub Descriptors is Equal
+
+pub fn Descriptors.new() -> Descriptors { Descriptors {} }
+
+pub fn Descriptors.get(self, number: Size) -> Descriptor? {
+  if @marked.get(number) is some(file) { return Descriptor { file, close_on_exec: true } }
+  Descriptor { file: try @kept.get(number) }
+}
+
+// Returns the numbers that are open, lowest first.
+pub fn Descriptors.numbers(self) -> List<Size> { (@kept.keys() + @marked.keys()).sorted() }
+
+// Opens a descriptor at this number, as `dup2` does, and returns any that it displaced.
+pub fn Descriptors.put(edit self, number: Size, descriptor: Descriptor) -> ignorable Descriptor? {
+  claim @get(number) == descriptor and result == (old self).get(number)
+  claim every other: Size { other == number or @get(other) == (old self).get(other) }
+
+  displaced = @close(number)
+  if descriptor.close_on_exec {
+    @marked[number] = descriptor.file
+  } else {
+    @kept[number] = descriptor.file
+  }
+
+  displaced
+}
+
+// Closes a descriptor and returns it, if it was open.
+pub fn Descriptors.close(edit self, number: Size) -> ignorable Descriptor? {
+  claim @get(number) is none and result == (old self).get(number)
+  claim every other: Size { other == number or @get(other) == (old self).get(other) }
+
+  closed = @get(number)
+  @kept.swap_remove(number)
+  @marked.swap_remove(number)
+  closed
+}
+
+// Closes the marked descriptors, and returns the file that each number had.
+internal fn Descriptors.close_marked(edit self) -> Map<Size, OpenFile> {
+  replace(edit @marked, Map())
+}

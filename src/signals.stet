@@ -1,0 +1,36 @@
+// What a process does with each signal. Delivering signals is left to the caller.
+
+import ./address { Address }
+
+must only panic explicitly
+
+const signal_count = 64
+
+pub type Signal = Int where 1 <= it <= signal_count
+
+// A set of signals, in which signal n is bit n - 1.
+pub type SignalMask = u64
+
+pub type Action = default | ignore | handler(Address)
+
+pub type Signals { actions: [Action; signal_count], pub pending: SignalMask }
+
+pub Signals is Equal
+
+pub fn Signals.new() -> Signals {
+  Signals { actions: [Action.default; signal_count], pending: 0 }
+}
+
+pub fn Signals.action(self, signal: Signal) -> Action { @actions[signal - 1] }
+
+pub fn Signals.set_action(edit self, signal: Signal, action: Action) {
+  @actions[signal - 1] = action
+}
+
+// A handler's address means nothing in a new program. An ignored signal stays ignored, which is
+// how `nohup` works.
+internal fn Signals.reset_handlers(edit self) {
+  for edit action in @actions {
+    if action is :handler(_) { action = :default }
+  }
+}

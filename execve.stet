@@ -4,10 +4,13 @@ pub module
 
 import ./src/address
 import ./src/chain
+import ./src/descriptors
 import ./src/executable
 import ./src/limits
+import ./src/process
 import ./src/program
 import ./src/refusal
+import ./src/signals
 import ./src/stack
 
 pub type Length = address.Length
@@ -24,6 +27,20 @@ pub type Program = program.Program
 pub type Request = program.Request
 pub type Refusal = refusal.Refusal
 pub type Stack = stack.Stack
+
+pub type Process = process.Process
+pub type Thread = process.Thread
+pub type ThreadId = process.ThreadId
+pub type Descriptor = descriptors.Descriptor
+pub type Descriptors = descriptors.Descriptors
+pub type OpenFile = descriptors.OpenFile
+pub type Action = signals.Action
+pub type Signal = signals.Signal
+pub type SignalMask = signals.SignalMask
+pub type Signals = signals.Signals
+
+// The thread that every process starts with.
+pub const first_thread: process.ThreadId = process.first_thread
 
 // Writes a TOY executable, whose format is described in src/executable.stet. It doesn't check the
 // layout, so it can also make files that won't run. It panics if the file would reach 4 GiB.

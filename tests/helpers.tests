@@ -1,4 +1,4 @@
-import execve { File, Program, Request, Section }
+import execve { Descriptor, File, Process, Program, Request, Section, Thread, first_thread }
 
 // The tests' file system.
 pub fn open(path: [u8]) -> File? {
@@ -22,4 +22,29 @@ pub fn executable_at(address: Int, code: [u8]) -> List<u8> {
 
 pub fn load(path: Str, arguments: [[u8]] = []) -> Program {
   Program.load(Request { path, arguments }, open)
+}
+
+// A thread in the middle of its work, which differs from those with other numbers.
+pub fn worker(number: u8) -> Thread {
+  Thread {
+    instruction_pointer: 0x1002,
+    stack_pointer: 0x9000,
+    signal_stack: 0x5000,
+    blocked: number,
+    pending: u64(number) << 8,
+  }
+}
+
+// A process with threads 1 to 3, and something of every kind that a replacement keeps or drops.
+pub fn busy_process() -> Process {
+  var process = Process(77, load("/init", ["init", "old"]))
+  process.set_thread(first_thread, worker(1))
+  _ = process.spawn(first_thread, worker(2))
+  _ = process.spawn(first_thread, worker(3))
+  process.descriptors.put(0, Descriptor { file: 100 })
+  process.descriptors.put(3, Descriptor { file: 103, close_on_exec: true })
+  process.signals.set_action(1, :ignore)
+  process.signals.set_action(2, :handler(0x1001))
+  process.signals.pending = 0b10
+  process
 }

@@ -29,6 +29,7 @@ pub type Refusal = refusal.Refusal
 pub type Stack = stack.Stack
 
 pub type Process = process.Process
+pub type Released = process.Released
 pub type Thread = process.Thread
 pub type ThreadId = process.ThreadId
 pub type Descriptor = descriptors.Descriptor

@@ -1,8 +1,16 @@
-// A simulated process.
+// A simulated process, and the steps that replace its program:
+//
+//   1. `begin_exec` is the point of no return. It picks one thread, and tells the others to stop.
+//   2. Each of the others sees `must_stop`, and calls `exit_thread`. Until then it's still running
+//      the old program, so nothing of that is touched.
+//   3. `finish_exec` swaps the program, closes marked descriptors and resets handlers.
+//
+// No step waits, so a caller with real threads can run each one under a lock.
 
 import ./address { Address }
-import ./descriptors { Descriptors }
-import ./program { Program }
+import ./chain { File }
+import ./descriptors { Descriptors, OpenFile }
+import ./program { Program, Request }
 import ./refusal { Refusal }
 import ./signals { SignalMask, Signals }
 
@@ -26,9 +34,18 @@ pub type Process {
   pub descriptors: Descriptors,
   pub signals: Signals,
   threads_started: Int,
+  replacement: Replacement? = none,
 }
 
 pub Process is Equal
+
+// A replacement that has passed the point of no return, and is waiting for siblings to exit.
+type Replacement { winner: ThreadId, program: Program }
+
+Replacement is Equal
+
+// What a replacement took from the process, for the caller to release once it holds no lock.
+pub data Released { program: Program, closed: Map<Size, OpenFile> }
 
 // The thread that every process starts with.
 pub const first_thread = ThreadId(1)
@@ -50,7 +67,8 @@ fn at_start_of(program: Program) -> Thread {
   Thread { instruction_pointer: program.entry(), stack_pointer: program.stack.pointer() }
 }
 
-// Starts a sibling of the calling thread.
+// Starts a sibling of the calling thread. That's refused during a replacement, which could
+// otherwise wait forever for its last sibling.
 pub fn Process.spawn(edit self, caller: ThreadId, thread: Thread) -> ThreadId fails Refusal {
   @check_caller(caller)
   @threads_started += 1
@@ -64,11 +82,64 @@ pub fn Process.set_thread(edit self, id: ThreadId, thread: Thread) fails Refusal
   @threads[id] = thread
 }
 
+// Any thread may exit but the winner of a replacement, which the new program needs.
 pub fn Process.exit_thread(edit self, id: ThreadId) fails Refusal {
   if not @threads.has(id) { fail :no_such_thread }
+  if @winner() == id { fail :replacing }
   @threads.swap_remove(id)
+}
+
+// Returns the thread that has begun a replacement, until that's finished.
+pub fn Process.winner(self) -> ThreadId? { @replacement?.winner }
+
+// Whether a replacement is waiting for this thread to exit.
+pub fn Process.must_stop(self, id: ThreadId) -> Bool {
+  @threads.has(id) and @winner() is some(winner) and winner != id
 }
 
 fn Process.check_caller(self, caller: ThreadId) fails Refusal {
   if not @threads.has(caller) { fail :no_such_thread }
+  if @replacement is not none { fail :replacing }
+}
+
+// The point of no return. Of the threads that call this together, only the first succeeds.
+pub fn Process.begin_exec(edit self, caller: ThreadId, take program: Program) fails Refusal {
+  @check_caller(caller)
+  @replacement = Replacement { winner: caller, program }
+}
+
+// Completes the replacement if every sibling has exited. If one hasn't, or there's no replacement,
+// it changes nothing and returns none.
+pub fn Process.finish_exec(edit self) -> Released? {
+  if @threads.size > 1 { return none }
+  Replacement { winner, program } = try @replacement.take()
+
+  // Unlike on Linux, the winner keeps its own id. If it took the first thread's, a late call from
+  // that thread would pass for one of the new program's.
+  edit thread = @threads.get(winner) else panic("the winner can't exit")
+  thread = Thread { ..at_start_of(program), blocked: thread.blocked, pending: thread.pending }
+
+  // These come after the siblings have gone, since one could still set a handler or open a file.
+  @signals.reset_handlers()
+  Released { closed: @descriptors.close_marked(), program: replace(edit @program, program) }
+}
+
+// Takes all three steps at once, for a simulation in which siblings can be stopped where they are.
+pub fn Process.switch_to(edit self, caller: ThreadId, take program: Program) -> ignorable Released
+    fails Refusal {
+  @begin_exec(caller, program)
+  @threads.retain((id, _) => id == caller)
+  @finish_exec() else panic("only the winner is left")
+}
+
+// The whole call: loads a program, and switches to it. `open` returns the file at a path, if there
+// is one. If the call fails, the process is unchanged.
+pub fn Process.exec(
+  edit self,
+  caller: ThreadId,
+  request: Request,
+  open: fn([u8]) -> File?,
+) -> ignorable Released fails Refusal {
+  @check_caller(caller)  // A thread that has already lost is told so, whatever it asked for.
+  @switch_to(caller, Program.load(request, open))
 }

@@ -1,0 +1,108 @@
+import execve { Descriptor, Limits, Program, Request, Thread, ThreadId, first_thread }
+import ./helpers { busy_process, load, open, worker }
+
+test "a replacement keeps what a Unix process keeps, and drops the rest" {
+  var process = busy_process()
+  number = each(u8(1), 2, 3)
+  caller = ThreadId(number)
+  request = Request { path: "/script", arguments: ["script", "x"], environment: ["A=1"] }
+  released = process.exec(caller, request, open)
+
+  survivor = Thread {
+    instruction_pointer: 0x2000,
+    stack_pointer: (1 << 47) - 144,
+    signal_stack: none,
+    blocked: worker(number).blocked,
+    pending: worker(number).pending,
+  }
+
+  expect process.id == 77 and process.threads == Map.of_pairs([(caller, survivor)])
+  expect process.program.stack.arguments() == ["/sh", "-e", "/script", "x"]
+  expect process.program.stack.environment() == ["A=1"]
+  expect process.program.byte_at(0x1000) is none
+  expect process.descriptors.numbers() == [0]
+  expect process.signals.action(1) == :ignore and process.signals.action(2) == :default
+  expect process.signals.pending == 0b10
+  expect released.closed == Map.of_pairs([(3, 103)]) and released.program.path == "/init".bytes
+}
+
+// Returns the error that a call gets, having checked that it changed nothing.
+fn refused(caller: Int, path: Str, argument: Str, variable: Str) -> Text {
+  var process = busy_process()
+  request = Request {
+    path,
+    arguments: ["name", argument.bytes],
+    environment: [variable.bytes],
+    limits: Limits { argument_bytes: 100 },
+  }
+
+  process.exec(ThreadId(caller), request, open) catch refusal {
+    return if process == busy_process() { refusal.errno() } else { "changed" }
+  }
+
+  "accepted"
+}
+
+test refused {
+  1, "/sh", "", ""                         => "accepted"
+  9, "/sh", "", ""                         => "ESRCH"
+  9, "/gone", "", ""                       => "ESRCH"
+  1, "", "", ""                            => "ENOENT"
+  1, "/orphan", "", ""                     => "ENOENT"
+  1, "/private", "", ""                    => "EACCES"
+  1, "/prose", "", ""                      => "ENOEXEC"
+  1, "/loop", "", ""                       => "ELOOP"
+  1, "/high", "", ""                       => "ENOMEM"
+  1, "/sh", "a\0b", ""                     => "EINVAL"
+  1, "/sh", "", "\0"                       => "EINVAL"
+  1, "/sh", "a".repeat(35), "b".repeat(34) => "accepted"
+  1, "/sh", "a".repeat(35), "b".repeat(35) => "E2BIG"
+  1, "/script", "a".repeat(69), ""         => "E2BIG"
+}
+
+test "the old program stays until its last thread has exited" {
+  var process = busy_process()
+  expect process.finish_exec() is none and not process.must_stop(first_thread)
+  process.begin_exec(ThreadId(2), load("/sh"))
+  for sibling in [first_thread, ThreadId(3)] {
+    expect process.must_stop(sibling) and not process.must_stop(ThreadId(2))
+    expect process.finish_exec() is none and process.program.byte_at(0x1000) == 'i'
+    expect process.descriptors.numbers() == [0, 3]
+    process.exit_thread(sibling)
+  }
+
+  expect process.finish_exec() is not none and process.program.path == "/sh".bytes
+  expect process.finish_exec() is none and process.winner() is none
+}
+
+test "during a replacement, nobody begins another or spawns, and the winner can't exit" {
+  var process = busy_process()
+  process.begin_exec(first_thread, load("/sh"))
+  before = process
+  caller = ThreadId(each(1, 2))
+  expect process.begin_exec(caller, load("/init")) fails :replacing
+  expect process.spawn(caller, worker(4)) fails :replacing
+  expect process.exit_thread(first_thread) fails :replacing
+  expect process == before
+}
+
+test "a sibling's last descriptor and handler don't reach the new program" {
+  var process = busy_process()
+  process.begin_exec(first_thread, load("/sh"))
+  process.descriptors.put(9, Descriptor { file: 109, close_on_exec: true })
+  process.signals.set_action(64, :handler(0x1003))
+  process.exit_thread(ThreadId(2))
+  process.exit_thread(ThreadId(3))
+  expect process.finish_exec() is some(released) and released.closed.get(9) == 109
+  expect process.descriptors.numbers() == [0] and process.signals.action(64) == :default
+}
+
+test "a program can pass on the strings from its own stack, and the next one can too" {
+  var process = busy_process()
+  for path in ["/sh", "/init"] {
+    arguments = process.program.stack.arguments()
+    program = Program.load(Request { path, arguments }, open)
+    process.switch_to(first_thread, program)
+    expect process.program.stack.arguments() == ["init", "old"]
+  }
+}

@@ -30,7 +30,16 @@ pub fn Signals.set_action(edit self, signal: Signal, action: Action) {
 // A handler's address means nothing in a new program. An ignored signal stays ignored, which is
 // how `nohup` works.
 internal fn Signals.reset_handlers(edit self) {
+  claim @are_reset_from(old self)
+
   for edit action in @actions {
     if action is :handler(_) { action = :default }
+  }
+}
+
+// Whether the same signals are ignored and pending as in `former`, and none has a handler.
+pub spec fn Signals.are_reset_from(self, former: Signals) -> Bool {
+  @pending == former.pending and every signal: Signal {
+    @action(signal) == if former.action(signal) is :ignore { Action.ignore } else { :default }
   }
 }

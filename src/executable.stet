@@ -47,6 +47,8 @@ pub type Executable {
   pub readonly segments: List<Segment>,
   pub readonly file: Frozen<List<u8>>,
 }
+  claim every segment in @segments { segment.offset + segment.stored_size <= @file.value.size }
+  claim @segments.any(segment => segment.access is :code and segment.has(@entry))
 
 pub fn parse(file: Frozen<List<u8>>) -> Executable fails Defect {
   bytes = file.value[..]

@@ -61,5 +61,9 @@ pub fn exec_among(
   request: Request,
   files: Map<List<u8>, File>,
 ) {
+  // No file, however damaged, and no loop of scripts can crash or hang the call.
+  claim never panics
+  claim terminates
+
   process.exec(caller, request, path => files.get(path))
 }

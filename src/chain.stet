@@ -83,6 +83,8 @@ pub fn Chain.has_scripts(self) -> Bool { not @scripts.is_empty() }
 // Returns what the last interpreter is given: each header's words from the innermost out, then the
 // script's path in place of the caller's first argument, and then the caller's other arguments.
 pub fn Chain.interpreter_arguments(self, path: [u8], arguments: [[u8]]) -> List<[u8]> {
+  claim result.ends_with([path] + arguments[min(1, arguments.size)..])
+
   var all = List<[u8]>()
   for script in reverse @scripts {
     all.push(script.interpreter())

@@ -98,12 +98,7 @@ fn room_left(room: Size, strings: [[u8]]) -> Size? {
   claim if result is some(unused) { unused == room - needed } else { needed > room }
 
   var left = room
-  for index, string in strings {
-    invariant left == room - text_size(strings[..index]) - word_size * index
-
-    proof split_at(strings, index)
-    left = try Size.of(left - room_for(string))
-  }
+  for string in strings { left = try Size.of(left - room_for(string)) }
 
   left
 }
@@ -228,8 +223,6 @@ proof fn split_at(strings: [[u8]], i: Int) {
   require 0 <= i < strings.size
   claim text_size(strings[..i + 1]) == text_size(strings[..i]) + strings[i].size + 1
   claim text_size(strings[..i + 1]) <= text_size(strings)
-
-  sum_join(strings[..i + 1], strings[i + 1..], string => string.size + 1)
 }
 
 // Writing elsewhere doesn't disturb a list of strings.
@@ -249,9 +242,4 @@ proof fn list_is_kept(
   }
 
   claim has_list(after, strings, pointers_at, strings_at)
-
-  prove every i in 0..strings.size { is_placed(after, strings, pointers_at, strings_at, i) } by {
-    split_at(strings, i)
-    prove is_placed(before, strings, pointers_at, strings_at, i)
-  }
 }

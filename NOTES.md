@@ -18,3 +18,20 @@
 6. No old thread runs in the new program, or loses its memory while it's still running.
 7. The new program gets no marked descriptor and no old signal handler, and loses no other
    descriptor.
+
+## Other rules
+- The thread that proceeds keeps its own id, and no id is used twice. On Linux it would take the
+  first thread's, but then a late call from that thread would be mistaken for the new program's.
+- The process's id, its ignored and pending signals, and the survivor's blocked and pending signals
+  are kept. The survivor's signal stack is dropped.
+- While a replacement waits for siblings, no thread can be spawned and the winner can't exit. A
+  descriptor that's marked or a handler that's set in that time is still closed or reset.
+- A thread that has gone or has lost is told so by `exec`, whatever else is wrong with its request.
+- An empty list of arguments arrives empty. Environment strings needn't have an `=`.
+- The words that headers add count toward the limit on arguments. The first argument, which they
+  replace, isn't counted or checked. A single string has no limit of its own.
+- A `#!` line may be any length, and ends at a line feed or the end of the file. Only spaces and
+  tabs are blanks, so a carriage return is part of a word. All that follows the interpreter's path
+  is one argument.
+- Paths go to the caller's `open` as they're written. A chain is a loop when a path comes up twice.
+- The last thread may exit. The process then refuses every call that names a thread.

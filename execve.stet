@@ -1,4 +1,7 @@
 // The kernel call that swaps a process's program for another, on a simulated process.
+//
+// Start with `Process.exec`, which is the whole call. If threads really run at once, use its parts:
+// `Program.load`, and then `Process.begin_exec`, `exit_thread` and `finish_exec`.
 
 pub module
 
@@ -13,9 +16,8 @@ import ./src/refusal
 import ./src/signals
 import ./src/stack
 
-pub type Length = address.Length
-
 pub type Address = address.Address
+pub type Length = address.Length
 pub type Access = executable.Access
 pub type Defect = executable.Defect
 pub type Executable = executable.Executable

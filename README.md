@@ -30,7 +30,7 @@ fn main() {
 a `Refusal`, which has a message and an `errno()` such as `E2BIG`. A `Request` can also have an
 `environment`, and `limits` in place of the default 2 MiB of arguments and 8 MiB of stack.
 
-`stet run demo/main.stet` shows a refused call, a successful one, and the stack that it built.
+demo/main.stet shows a refused call, a successful one, and the stack that it built.
 
 ## The point of no return
 `exec` stops siblings where they are. If your threads really run at once, take its steps yourself,
@@ -51,8 +51,9 @@ resolve paths or deliver signals.
 - A failed `exec` or `begin_exec` leaves the process exactly as it was, with all its threads.
 - Of two live threads that call `begin_exec`, the first proceeds and the second is refused, however
   the threads spawn, exit or finish the replacement in between (proved.stet).
-- The stack is refused as too large exactly when its strings pass the limit, and is built whenever
+- The stack is refused as too large whenever its strings pass the limit, and is built whenever
   they fit and have no zero byte. `begin_exec` needs a finished stack, so no thread is stopped first.
+  That a whole `exec` accepts every good request is only tested.
 - After `exec`, the stack has the arguments and the environment byte for byte and in order, each
   with its pointer, and no room for another copy. The one change allowed is a script's: its path in
   place of the first argument, and interpreters' words in front. When that's done, and which words

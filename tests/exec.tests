@@ -60,14 +60,15 @@ test refused {
   1, "/script", "a".repeat(69), ""         => "E2BIG"
 }
 
-test "the old program stays until its last thread has exited" {
+test "the old program, its descriptors and its signals stay until its last thread has exited" {
   var process = busy_process()
   expect process.finish_exec() is none and not process.must_stop(first_thread)
   process.begin_exec(ThreadId(2), load("/sh"))
   for sibling in [first_thread, ThreadId(3)] {
     expect process.must_stop(sibling) and not process.must_stop(ThreadId(2))
     expect process.finish_exec() is none and process.program.byte_at(0x1000) == 'i'
-    expect process.descriptors.numbers() == [0, 3]
+    expect process.descriptors == busy_process().descriptors
+    expect process.signals == busy_process().signals
     process.exit_thread(sibling)
   }
 

@@ -19,3 +19,11 @@ test "a thread that has gone can do nothing, and its id isn't used again" {
   expect process.exit_thread(gone) fails :no_such_thread
   expect process == before
 }
+
+test "until it exits, a thread's registers are recorded, even while a replacement waits for it" {
+  var process = busy_process()
+  process.begin_exec(first_thread, load("/sh"))
+  thread = ThreadId(each(1, 2))
+  process.set_thread(thread, worker(9))
+  expect process.threads.get(thread) == worker(9) and process.threads.get(ThreadId(3)) == worker(3)
+}

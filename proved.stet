@@ -1,10 +1,12 @@
 // This file is only here for its proofs, which are about several calls together.
 
 import ./src/chain { File }
-import ./src/process { Process, Thread, ThreadId }
+import ./src/descriptors { Descriptor }
+import ./src/process { Process, Released, Thread, ThreadId }
 import ./src/program { Program, Request }
+import ./src/signals { Action, Signal }
 
-// Something that any thread might do while two others race.
+// Something that any thread might do while another replaces the program.
 pub type Call =
   | spawn(Thread)
   | set_thread(Thread)
@@ -12,6 +14,10 @@ pub type Call =
   | begin(Program)
   | finish
   | switch_to(Program)
+  | exec(Request, Map<List<u8>, File>)
+  | put(Size, Descriptor)
+  | close(Size)
+  | set_action(Signal, Action)
 
 // Two live threads try to replace the program. The one that gets there first proceeds and the other
 // doesn't, whatever calls come between them, even if those finish the replacement.
@@ -35,7 +41,71 @@ pub fn race(
   (has_first_won, attempt(edit process, second.0, :begin(second.1)))
 }
 
-// Makes a call, and returns false if it's refused.
+// A live thread begins a replacement, and then any threads make any calls, up to the one that
+// finishes it. Returns whether one did.
+pub fn replace_in_steps(
+  edit process: Process,
+  winner: ThreadId,
+  program: Program,
+  calls: [(ThreadId, Call)],
+) -> Bool {
+  require process.winner() is none and process.threads.has(winner)
+  spec is_quiet = every (_, call) in calls { not call.edits_tables() }
+  spec keeps_masks = every (caller, call) in calls {
+    not (caller == winner and call is :set_thread(_))
+  }
+
+  // The program is the old one until the end, and then it's the winner's, with no other thread.
+  claim identical(process.program, if result { program } else { old process.program })
+  claim if result { process.threads.size == 1 and process.threads.has(winner) }
+
+  // The steps keep what a whole `exec` keeps, apart from what the threads change for themselves.
+  claim if result and is_quiet { process.is_successor_of(old process, winner) }
+  claim if result and keeps_masks { process.has_masks_of(old process, winner) }
+
+  _ = attempt(edit process, winner, :begin(program))
+  for (caller, call) in calls {
+    invariant process.is_switching_to(winner, program)
+    invariant process.id == old process.id and identical(process.program, old process.program)
+    invariant if is_quiet {
+      identical(process.descriptors, old process.descriptors)
+        and identical(process.signals, old process.signals)
+    }
+
+    invariant if keeps_masks { process.has_masks_of(old process, winner) }
+
+    if attempt(edit process, caller, call) and call is :finish { return true }
+  }
+
+  false
+}
+
+spec fn Call.edits_tables(self) -> Bool { self is :put(_, _) | :close(_) | :set_action(_, _) }
+
+// The steps as the README gives them always finish the replacement.
+pub fn replace_in_order(edit process: Process, winner: ThreadId, program: Program) -> Released? {
+  require process.winner() is none and process.threads.has(winner)
+  claim succeeds and result is some(released) and released.came_from(old process)
+  claim identical(process.program, program) and process.is_successor_of(old process, winner)
+
+  process.begin_exec(winner, program)
+  ids = process.threads.keys()
+  for index, id in ids {
+    invariant process.is_switching_to(winner, program)
+    invariant process.id == old process.id and identical(process.program, old process.program)
+    invariant identical(process.descriptors, old process.descriptors)
+    invariant identical(process.signals, old process.signals)
+    invariant every other, _ in process.threads { other == winner or ids[index..].has(other) }
+
+    if process.must_stop(id) { process.exit_thread(id) }
+  }
+
+  prove every other, _ in process.threads { other == winner }
+  prove process.threads.size == 1
+  process.finish_exec()
+}
+
+// Makes a call, and returns false if it's refused, or finishes nothing.
 fn attempt(edit process: Process, caller: ThreadId, call: Call) -> Bool {
   {
     match call {
@@ -43,8 +113,12 @@ fn attempt(edit process: Process, caller: ThreadId, call: Call) -> Bool {
       :set_thread(thread) => process.set_thread(caller, thread)
       :exit => process.exit_thread(caller)
       :begin(program) => process.begin_exec(caller, program)
-      :finish => _ = process.finish_exec()
+      :finish => return process.finish_exec() is not none
       :switch_to(program) => process.switch_to(caller, program)
+      :exec(request, files) => process.exec(caller, request, path => files.get(path))
+      :put(number, descriptor) => process.descriptors.put(number, descriptor)
+      :close(number) => process.descriptors.close(number)
+      :set_action(signal, action) => process.signals.set_action(signal, action)
     }
   } catch _ {
     return false

@@ -50,7 +50,18 @@ pub type Executable {
   claim every segment in @segments { segment.offset + segment.stored_size <= @file.value.size }
   claim @segments.any(segment => segment.access is :code and segment.has(@entry))
 
+  // A null pointer faults, and no address is in two segments.
+  claim every segment in @segments { segment.address >= 4096 }
+  claim every j in 0..@segments.size {
+    every i in 0..j {
+      @segments[i].address + @segments[i].size <= @segments[j].address
+    }
+  }
+
 pub fn parse(file: Frozen<List<u8>>) -> Executable fails Defect {
+  claim succeeds == is_toy(file.value)
+  claim if succeeds { result.is_read_from(file.value) }
+
   bytes = file.value[..]
   if not bytes.starts_with(magic) { fail :unknown_format }
   if bytes.size < header_size { fail :truncated }
@@ -59,6 +70,17 @@ pub fn parse(file: Frozen<List<u8>>) -> Executable fails Defect {
 
   var segments = List<Segment>()
   for index in 0..count {
+    invariant segments.size == index
+    invariant every i in 0..index {
+      segments[i].is_from(record(bytes, i)) and has_good_record(bytes, i)
+    }
+
+    invariant every j in 0..index {
+      every i in 0..j {
+        segments[i].address + segments[i].size <= segments[j].address
+      }
+    }
+
     segment = parse_segment(bytes, header_size + index * record_size)
     if segments.last() is some(below) and segment.address < below.end() {
       fail :overlapping_segment
@@ -93,6 +115,15 @@ fn parse_segment(file: [u8], at: Size) -> Segment fails Defect {
 
 // Returns the byte that a segment puts at this address, if one does.
 pub fn Executable.byte_at(self, address: Int) -> u8? {
+  claim (result is not none)
+    == any segment in @segments { segment.address <= address < segment.address + segment.size }
+  claim every segment in @segments {
+    at = address - segment.address
+    if 0 <= at < segment.size {
+      result == if at < segment.stored_size { @file.value[segment.offset + at] } else { 0 }
+    }
+  }
+
   segment = try @segments.first_where(segment => segment.has(address))
   at = address - segment.address
   if at < segment.stored_size { @file.value[segment.offset + at] } else { 0 }
@@ -123,4 +154,79 @@ pub fn link(entry: Address, sections: [Section]) -> List<u8> {
 
 fn field_of(number: Int) -> u32 {
   u32.of(number) else panic("a TOY file has to be under 4 GiB")
+}
+
+// The format again, for the claims. It shares no code and no constant with `parse`.
+
+spec data Record { address: Int, size: Int, offset: Int, stored_size: Int, access: Int }
+
+pub spec fn is_toy(file: [u8]) -> Bool {
+  file.size >= 16
+    and u32_at(file, 0) == 0x594f_547f
+    and 16 + 28 * record_count(file) <= file.size
+    and (every i in 0..record_count(file) { has_good_record(file, i) })
+    and any i in 0..record_count(file) { has_entry(file, i) }
+}
+
+spec fn has_good_record(file: [u8], i: Int) -> Bool {
+  Record { address, size, offset, stored_size, access } = record(file, i)
+  address > 0
+    and address % 4096 == 0
+    and address + size <= 1 << 47
+    and stored_size <= size
+    and offset + stored_size <= file.size
+    and access <= 2
+    and (i == 0 or record(file, i - 1).address + record(file, i - 1).size <= address)
+}
+
+spec fn has_entry(file: [u8], i: Int) -> Bool {
+  Record { address, size, access, .. } = record(file, i)
+  access == 0 and address <= u64_at(file, 8) < address + size
+}
+
+// Whether every segment of a TOY file ends at this address or below it.
+pub spec fn lies_below(file: [u8], address: Int) -> Bool {
+  every i in 0..record_count(file) { record(file, i).address + record(file, i).size <= address }
+}
+
+// Whether this has the file's bytes, its entry point, and a segment for each of its records.
+pub spec fn Executable.is_read_from(self, file: [u8]) -> Bool {
+  @file.value == file
+    and @entry == u64_at(file, 8)
+    and @segments.size == record_count(file)
+    and every i in 0..@segments.size { @segments[i].is_from(record(file, i)) }
+}
+
+spec fn Segment.is_from(self, fields: Record) -> Bool {
+  @address == fields.address
+    and @size == fields.size
+    and @offset == fields.offset
+    and @stored_size == fields.stored_size
+    and fields.access == match @access {
+      :code => 0
+      :read_only => 1
+      :writable => 2
+    }
+}
+
+spec fn record_count(file: [u8]) -> Int { u32_at(file, 4) }
+
+spec fn record(file: [u8], i: Int) -> Record {
+  at = 16 + 28 * i
+  Record {
+    address: u64_at(file, at),
+    size: u64_at(file, at + 8),
+    offset: u32_at(file, at + 16),
+    stored_size: u32_at(file, at + 20),
+    access: u32_at(file, at + 24),
+  }
+}
+
+// A spec function needs a value for every input. `is_toy` reads nothing past the end.
+spec fn u32_at(file: [u8], at: Int) -> Int {
+  if 0 <= at and at + 4 <= file.size <= 1 << 48 { file.load_le32(at) } else { 0 }
+}
+
+spec fn u64_at(file: [u8], at: Int) -> Int {
+  if 0 <= at and at + 8 <= file.size <= 1 << 48 { file.load_le64(at) } else { 0 }
 }

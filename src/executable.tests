@@ -66,3 +66,21 @@ test "a segment may reach the end of user memory, but not pass it" {
   expect parsed(link(address, [last_page])).entry == address
   expect parsed(link(address, [Section { ..last_page, contents: "x" }])) fails :misplaced_segment
 }
+
+test "what's linked is read back, with each kind of access" (parts: List<(Access, List<u8>, u8)>) {
+  var sections: List<Section> = [Section { address: 0x1000, access: :code, contents: "x" }]
+  for index, (access, contents, zeros) in parts {
+    sections.push(Section { address: (index + 1) << 32, access, contents, zeros })
+  }
+
+  executable = parsed(link(0x1000, sections))
+  expect executable.segments.map(segment => (segment.address, segment.access))
+    == sections.map(section => (section.address, section.access))
+  for section in sections {
+    for at, byte in section.contents + List.filled(section.zeros, u8(0)) {
+      expect executable.byte_at(section.address + at) == byte
+    }
+
+    expect executable.byte_at(section.address + section.contents.size + section.zeros) is none
+  }
+}

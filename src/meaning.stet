@@ -1,10 +1,66 @@
-// What a script means, written as plainly as it can be, for the claims. None of this is compiled,
-// and it shares no code with chain.stet, which is proved to agree with it.
+// What a chain of scripts means, written as plainly as it can be, for the claims. None of this is
+// compiled, and it shares no code with chain.stet, which is proved to agree with it.
+
+import ./chain { File }
+
+// What the file that's reached after this many scripts is given. As on Unix, each script drops the
+// first argument, and puts its header's words and its own path there.
+pub spec fn arguments_after(
+  depth: Int,
+  path: [u8],
+  arguments: [[u8]],
+  open: fn([u8]) -> File?,
+) -> [[u8]] {
+  decreases depth
+
+  if depth <= 0 { return arguments }
+  given = arguments_after(depth - 1, path, arguments, open)
+  script_path = path_after(depth - 1, path, open) else return []
+  script = contents_at(script_path, open) else return []
+  words_of(script) + [script_path] + given[min(1, given.size)..]
+}
+
+// All that this many scripts put in front of the first one's path.
+pub spec fn words_after(depth: Int, path: [u8], open: fn([u8]) -> File?) -> [[u8]] {
+  decreases depth
+
+  if depth <= 0 { return [] }
+  script = file_after(depth - 1, path, open) else return []
+  words_of(script) + words_after(depth - 1, path, open)
+}
+
+// The path that's reached after this many scripts, if there are that many.
+pub spec fn path_after(depth: Int, path: [u8], open: fn([u8]) -> File?) -> [u8]? {
+  decreases depth
+
+  if depth <= 0 { return path }
+  script = try contents_at(try path_after(depth - 1, path, open), open)
+  if is_script(script) and has_good_header(script) { interpreter_of(script) } else { none }
+}
+
+// What's in the file at that path.
+pub spec fn file_after(depth: Int, path: [u8], open: fn([u8]) -> File?) -> [u8]? {
+  contents_at(try path_after(depth, path, open), open)
+}
+
+spec fn contents_at(path: [u8], open: fn([u8]) -> File?) -> [u8]? {
+  if path.size > 1 << 48 { return none }
+  file = try open(path)
+  if file.may_execute { file.contents.value[..] } else { none }
+}
 
 pub spec fn is_script(file: [u8]) -> Bool { file.size >= 2 and file[0] == '#' and file[1] == '!' }
 
 pub spec fn has_good_header(file: [u8]) -> Bool {
   interpreter_of(file).size > 0 and not header_of(file).has(0)
+}
+
+pub spec fn words_of(file: [u8]) -> [[u8]] {
+  if argument_of(file).size == 0 {
+    [interpreter_of(file)]
+  } else {
+    [interpreter_of(file), argument_of(file)]
+  }
 }
 
 // The header's first word.
@@ -34,3 +90,15 @@ spec fn without_trailing_blanks(text: [u8]) -> [u8] {
 }
 
 spec fn is_blank(byte: u8) -> Bool { byte == ' ' or byte == '\t' }
+
+// The path that a script puts in place of the first argument is the one that it drops, unless it's
+// the first script. So the code can gather the words, and leave the arguments until the end.
+pub proof fn words_go_in_front(depth: Int, path: [u8], arguments: [[u8]], open: fn([u8]) -> File?) {
+  require depth > 0 and path_after(depth, path, open) is not none
+  decreases depth
+  claim arguments_after(depth, path, arguments, open)
+    == words_after(depth, path, open) + [path] + arguments[min(1, arguments.size)..]
+  claim words_after(depth, path, open).first() == path_after(depth, path, open)
+
+  if depth > 1 { words_go_in_front(depth - 1, path, arguments, open) }
+}

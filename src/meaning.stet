@@ -2,6 +2,13 @@
 // compiled, and it shares no code with chain.stet, which is proved to agree with it.
 
 import ./chain { File }
+import ./executable
+import ./stack
+
+// Whether a path leads through just this many scripts to a valid executable.
+pub spec fn ends_after(depth: Int, path: [u8], open: fn([u8]) -> File?) -> Bool {
+  depth >= 0 and file_after(depth, path, open) is some(file) and executable.is_toy(file)
+}
 
 // What the file that's reached after this many scripts is given. As on Unix, each script drops the
 // first argument, and puts its header's words and its own path there.
@@ -27,6 +34,11 @@ pub spec fn words_after(depth: Int, path: [u8], open: fn([u8]) -> File?) -> [[u8
   if depth <= 0 { return [] }
   script = file_after(depth - 1, path, open) else return []
   words_of(script) + words_after(depth - 1, path, open)
+}
+
+// How much of the limit on arguments those words use.
+pub spec fn room_after(depth: Int, path: [u8], open: fn([u8]) -> File?) -> Int {
+  stack.room_needed(words_after(depth, path, open))
 }
 
 // The path that's reached after this many scripts, if there are that many.
@@ -101,4 +113,55 @@ pub proof fn words_go_in_front(depth: Int, path: [u8], arguments: [[u8]], open: 
   claim words_after(depth, path, open).first() == path_after(depth, path, open)
 
   if depth > 1 { words_go_in_front(depth - 1, path, arguments, open) }
+}
+
+// On the way to an executable every file is a good script, and its interpreter takes up room.
+proof fn passes_scripts(at: Int, depth: Int, path: [u8], open: fn([u8]) -> File?) {
+  require 0 <= at < depth and path_after(depth, path, open) is not none
+  decreases depth
+  claim file_after(at, path, open) is some(file) and is_script(file) and has_good_header(file)
+  claim path_after(at + 1, path, open) is some(next)
+    and room_after(at, path, open) + next.size + 9 <= room_after(depth, path, open)
+
+  if at < depth - 1 { passes_scripts(at, depth - 1, path, open) }
+}
+
+// A chain that comes to a path twice goes round forever.
+proof fn loop_never_ends(first: Int, again: Int, depth: Int, path: [u8], open: fn([u8]) -> File?) {
+  require 0 <= first < again <= depth
+  require path_after(first, path, open) == path_after(again, path, open)
+  decreases depth - again
+  claim not ends_after(depth, path, open)
+
+  if again < depth {
+    loop_never_ends(first + 1, again + 1, depth, path, open)
+  } else if ends_after(depth, path, open) {
+    passes_scripts(first, depth, path, open)
+  }
+}
+
+// Those two facts, in the form that `follow` needs once it has passed this many scripts.
+pub proof fn what_lies_ahead(at: Int, path: [u8], open: fn([u8]) -> File?) {
+  require at >= 0
+  claim every depth: Size {
+    if depth > at and ends_after(depth, path, open) {
+      file_after(at, path, open) is some(file)
+        and is_script(file)
+        and has_good_header(file)
+        and room_after(at, path, open) + interpreter_of(file).size + 9
+          <= room_after(depth, path, open)
+    }
+  } by {
+    passes_scripts(at, depth, path, open)
+  }
+
+  claim every depth: Size {
+    every earlier in 0..at {
+      if depth >= at and path_after(earlier, path, open) == path_after(at, path, open) {
+        not ends_after(depth, path, open)
+      }
+    }
+  } by {
+    loop_never_ends(earlier, at, depth, path, open)
+  }
 }

@@ -2,6 +2,7 @@
 
 import ./src/chain { File }
 import ./src/descriptors { Descriptor }
+import ./src/meaning
 import ./src/process { Process, Released, Thread, ThreadId }
 import ./src/program { Program, Request }
 import ./src/signals { Action, Signal }
@@ -140,4 +141,32 @@ pub fn exec_among(
   claim terminates
 
   process.exec(caller, request, path => files.get(path))
+}
+
+// What a new program finds when it follows the pointers on its stack. The claims are in none of the
+// terms that `is_loaded_from` is made of, so they'd fail if one of those let a string be lost.
+pub proof fn strings_are_found(program: Program, request: Request, open: fn([u8]) -> File?) {
+  (path, arguments, environment) = (request.path, request.arguments, request.environment)
+  is_script = open(path) is some(file) and file.contents.value.starts_with("#!")
+
+  require program.is_loaded_from(request, open)
+
+  claim if program.stack.environment() returns found { found == environment }
+  claim if program.stack.arguments() returns found {
+    if is_script {
+      found.ends_with([path] + arguments[min(1, arguments.size)..])
+    } else {
+      found == arguments
+    }
+  }
+
+  meaning.what_lies_ahead(0, path, open)
+  prove every depth: Size {
+    if depth > 0 and meaning.ends_after(depth, path, open) {
+      meaning.arguments_after(depth, path, arguments, open)
+        == meaning.words_after(depth, path, open) + [path] + arguments[min(1, arguments.size)..]
+    }
+  } by {
+    meaning.words_go_in_front(depth, path, arguments, open)
+  }
 }

@@ -68,6 +68,9 @@ pub fn Program.entry(self) -> Address { @executable.entry }
 
 // Returns the byte that the program would read at this address, or none if it would fault.
 pub fn Program.byte_at(self, address: Int) -> u8? {
+  claim @executable.byte_at(address) is none or result == @executable.byte_at(address)
+  claim @executable.byte_at(address) is not none or result == @stack.byte_at(address)
+
   @stack.byte_at(address) else @executable.byte_at(address)
 }
 
@@ -120,5 +123,7 @@ pub spec fn Program.has_strings_of(self, request: Request) -> Bool {
 // Whether the stack has just these strings, and an AT_ENTRY that's where the program really starts.
 pub spec fn Program.starts_with(self, arguments: [[u8]], environment: [[u8]]) -> Bool {
   stack.delivers(@stack.bytes, arguments, environment)
+    and stack.has_no_zeros(arguments)
+    and stack.has_no_zeros(environment)
     and stack.has_auxiliary(@stack.bytes, arguments.size + environment.size, @executable.entry)
 }

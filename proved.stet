@@ -59,6 +59,7 @@ pub fn replace_in_steps(
   // The program is the old one until the end, and then it's the winner's, with no other thread.
   claim identical(process.program, if result { program } else { old process.program })
   claim if result { process.threads.size == 1 and process.threads.has(winner) }
+  claim result or process.is_switching_to(winner, program)
 
   // The steps keep what a whole `exec` keeps, apart from what the threads change for themselves.
   claim if result and is_quiet { process.is_successor_of(old process, winner) }

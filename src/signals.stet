@@ -18,12 +18,19 @@ pub type Signals { actions: [Action; signal_count], pub pending: SignalMask }
 pub Signals is Equal
 
 pub fn Signals.new() -> Signals {
+  claim result.pending == 0 and every signal: Signal { result.action(signal) is :default }
+
   Signals { actions: [Action.default; signal_count], pending: 0 }
 }
 
 pub fn Signals.action(self, signal: Signal) -> Action { @actions[signal - 1] }
 
 pub fn Signals.set_action(edit self, signal: Signal, action: Action) {
+  claim @action(signal) == action and @pending == old @pending
+  claim every other: Signal {
+    other == signal or @action(other) == (old self).action(other)
+  }
+
   @actions[signal - 1] = action
 }
 

@@ -56,7 +56,7 @@ pub spec fn file_after(depth: Int, path: [u8], open: fn([u8]) -> File?) -> [u8]?
 }
 
 spec fn contents_at(path: [u8], open: fn([u8]) -> File?) -> [u8]? {
-  if path.size > 1 << 48 { return none }
+  if path.size > 1 << 48 { return none }  // Only a proof's list can be this long.
   file = try open(path)
   if file.may_execute { file.contents.value[..] } else { none }
 }
@@ -103,8 +103,10 @@ spec fn without_trailing_blanks(text: [u8]) -> [u8] {
 
 spec fn is_blank(byte: u8) -> Bool { byte == ' ' or byte == '\t' }
 
-// The path that a script puts in place of the first argument is the one that it drops, unless it's
-// the first script. So the code can gather the words, and leave the arguments until the end.
+// The lemmas below are only for the proofs.
+
+// Every script but the first drops its own path, and puts it straight back. So the code can gather
+// the headers' words, and leave the arguments until the end.
 pub proof fn words_go_in_front(depth: Int, path: [u8], arguments: [[u8]], open: fn([u8]) -> File?) {
   require depth > 0 and path_after(depth, path, open) is not none
   decreases depth

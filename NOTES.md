@@ -18,6 +18,10 @@
 6. No old thread runs in the new program, or loses its memory while it's still running.
 7. The new program gets no marked descriptor and no old signal handler, and loses no other
    descriptor.
+8. A replacement in steps installs the winner's program, and keeps what a whole `exec` keeps. Until
+   it's finished, it touches nothing that the old threads use.
+9. A good request from a live thread is accepted, unless a replacement is under way.
+10. No segment lies under the stack, and AT_ENTRY is where the program starts.
 
 ## Other rules
 - The thread that proceeds keeps its own id, and no id is used twice. On Linux it would take the
@@ -25,11 +29,15 @@
 - The process's id, its ignored and pending signals, and the survivor's blocked and pending signals
   are kept. The survivor's signal stack is dropped.
 - While a replacement waits for siblings, no thread can be spawned and the winner can't exit. A
-  descriptor that's marked or a handler that's set in that time is still closed or reset.
+  descriptor that's marked or a handler that's set in that time is still closed or reset. Any live
+  thread's registers and masks can still be set, and the winner keeps the last masks that it had.
 - A thread that has gone or has lost is told so by `exec`, whatever else is wrong with its request.
 - An empty list of arguments arrives empty. Environment strings needn't have an `=`.
 - The words that headers add count toward the limit on arguments. The first argument, which they
   replace, isn't counted or checked. A single string has no limit of its own.
+- Oversized strings are refused as too large even if one has a zero byte, or a segment reaches the
+  stack. A broken chain is reported first, unless its interpreters' paths have already passed the
+  limit.
 - A `#!` line may be any length, and ends at a line feed or the end of the file. Only spaces and
   tabs are blanks, so a carriage return is part of a word. All that follows the interpreter's path
   is one argument.

@@ -48,30 +48,63 @@ The stack has the System V layout, which is drawn in src/stack.stet. The package
 resolve paths or deliver signals.
 
 ## What's proved
-- A failed `exec` or `begin_exec` leaves the process exactly as it was, with all its threads.
-- Of two live threads that call `begin_exec`, the first proceeds and the second is refused, however
-  the threads spawn, exit or finish the replacement in between (proved.stet).
-- The stack is refused as too large whenever its strings pass the limit, and is built whenever
-  they fit and have no zero byte. `begin_exec` needs a finished stack, so no thread is stopped first.
-  That a whole `exec` accepts every good request is only tested.
-- After `exec`, the stack has the arguments and the environment byte for byte and in order, each
-  with its pointer, and no room for another copy. The one change allowed is a script's: its path in
-  place of the first argument, and interpreters' words in front. When that's done, and which words
-  they are, is only tested.
-- `finish_exec` can't fail, panic or hang, and completes a replacement as soon as the winner is
-  alone. The swap itself doesn't allocate. The program never changes while a sibling is left.
-- The new program has one thread, at its entry point. It has all the unmarked descriptors and no
-  others, no handlers, and the process's ignored and pending signals.
+**Loading**
+- `Program.load` succeeds just when the request is good: its path leads through any number of
+  scripts to a valid TOY file, they may all be executed, no segment reaches the stack, and the
+  strings fit in the limit and have no zero byte. So does `exec`, for a live thread when no
+  replacement is under way.
+- If the path leads to a valid executable and the strings pass the limit, the refusal is
+  `too_large`. `begin_exec` needs a loaded program, so no thread is stopped first.
+- The program has that executable's entry point, segments and bytes. No segment lies on page zero,
+  on another segment or under the stack.
+- A plain executable gets exactly the arguments that were given. For each script, the first argument
+  is replaced by the header's words and the script's path (src/meaning.stet has the rule). The
+  environment is never changed.
+- The stack has those strings byte for byte and in order, each with its pointer, and no room for
+  another copy. Its auxiliary vector has the page size and the real entry point. What `arguments()`
+  and `environment()` return is those strings.
 - No damaged file or loop of scripts can make `exec` panic or hang.
 
-The proofs about `exec` are for an `open` that looks in a Map, which may hold any files.
+**Replacing**
+- A call that's refused leaves the process exactly as it was, with all its threads.
+- Of two live threads that call `begin_exec`, the first proceeds and the second is refused, whatever
+  calls come between, even those that finish the replacement.
+- `begin_exec` tells every sibling to stop, and changes nothing else. `spawn`, `set_thread` and
+  `exit_thread` change only their one thread. Any live thread can call `set_thread`, and any but the
+  winner can exit, even while a replacement waits.
+- Whatever calls follow `begin_exec`, the old program stays until `finish_exec` installs the one
+  that the winner gave. It does that as soon as the winner is alone, and never sooner. A thread that
+  has gone never comes back.
+- `finish_exec` and a sibling's `exit_thread` can't fail, panic or hang. Neither the exit nor the
+  swap itself allocates.
+- The new program has one thread, at its entry point, with the winner's blocked and pending signals.
+  It has all the unmarked descriptors and no others, no handlers, and the process's id and its
+  ignored and pending signals. You get back the old program and just the marked descriptors' files.
+- A replacement in steps keeps all that a whole `exec` keeps, from before `begin_exec` to after
+  `finish_exec`. If your threads change descriptors or signals in between, it's their last values
+  that count.
+
+proved.stet has the claims that are about several calls.
+
+**Where the proofs stop**
+- Those about `load` and `exec` are for an `open` that looks in a Map, which may hold any files.
+  They don't cover one that has effects, or that gives two answers for one path.
+- They take each call to run alone, so your lock has to see to that.
+- They assume that memory doesn't run out. The few lines of `finish_exec` around the swap aren't
+  proved not to allocate.
 
 ## What's only tested
-Reading `#!` lines and TOY files, which error a bad file gets, the auxiliary vector, the survivor's
-signal masks, what's returned for release, and reading memory back with `arguments()`,
-`environment()` and `byte_at`. The stack and interleaved calls are also compared with plain models,
-and the race is simulated in many orders. That the stack is a page larger than the limit on
-arguments, and is whole pages, is checked at run time when you build `Limits`.
+- Which refusal a call gets, apart from `too_large`, and its message and `errno()`.
+- An `open` that has effects, and a file system that makes up endless scripts.
+- The default limits, `link` and `Descriptors.numbers`, and that `arguments()` and `environment()`
+  never panic.
+- The race on several cores, which is simulated in many orders.
+
+Three plain models check the proved rules a second way: one of the stack, one of loading from every
+file system of three files, and one of the whole process under interleaved calls.
+
+That the stack is at least a page larger than the limit on arguments, and is whole pages, is checked
+at run time when you build `Limits`.
 
 ## Speed
 `stet build bench/main.stet -o tmp/bench` builds a benchmark. On one machine, a replacement took

@@ -1,9 +1,10 @@
 # Notes
 
 ## Open questions about the spec
-- **What is "one copy of each string"?** It's taken to mean that each argument is copied once,
-  straight to its place on the new stack, and that the stack holds no other strings. Two equal
-  arguments don't share bytes, since a program that wrote to one would change the other.
+- **What is "one copy of each string"?** It's taken to mean that each of the caller's strings is
+  copied once, straight to its place on the new stack, and that the stack holds no other strings.
+  Two equal arguments don't share bytes, since a program that wrote to one would change the other.
+  The words of a `#!` line are first copied out of their file, so that it needn't stay in memory.
 - **Does a script's first argument arrive?** As on Unix, it doesn't: the script's path takes its
   place, so that the interpreter can find the script. All the others arrive.
 - **What is "oversized"?** The spec gives no size, so it's a limit that the caller sets. The default
@@ -22,6 +23,8 @@
    it's finished, it touches nothing that the old threads use.
 9. A good request from a live thread is accepted, unless a replacement is under way.
 10. No segment lies under the stack, and AT_ENTRY is where the program starts.
+11. The memory that a call takes depends on the limit on arguments and on the largest file, however
+    many scripts it follows.
 
 ## Other rules
 - The thread that proceeds keeps its own id, and no id is used twice. On Linux it would take the
@@ -36,8 +39,7 @@
 - The words that headers add count toward the limit on arguments. The first argument, which they
   replace, isn't counted or checked. A single string has no limit of its own.
 - Oversized strings are refused as too large even if one has a zero byte, or a segment reaches the
-  stack. A broken chain is reported first, unless its interpreters' paths have already passed the
-  limit.
+  stack. A broken chain is reported first, unless its headers' words are already over the limit.
 - A `#!` line may be any length, and ends at a line feed or the end of the file. Only spaces and
   tabs are blanks, so a carriage return is part of a word. All that follows the interpreter's path
   is one argument.

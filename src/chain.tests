@@ -61,6 +61,13 @@ test "a file system that makes up endless scripts is stopped" {
   expect follow("/a", 1000, path => File(concat(["#!", path, "a"]))) fails :too_large(1000)
 }
 
+test "a broken chain is reported, unless the words on the way to it are over the limit" {
+  // "/gone" and "-e" have 7 bytes, and each counts 9 more.
+  files = files_with([("/a", "#!/gone -e")])
+  expect follow("/a", 25, path => files.get(path)) fails :not_found(_)
+  expect follow("/a", 24, path => files.get(path)) fails :too_large(24)
+}
+
 fn refusal_of(path: Str) -> Text {
   var files = files_with([
     ("/orphan", "#!/gone"),

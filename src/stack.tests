@@ -42,7 +42,7 @@ test "it agrees with the plain version when the strings just fit, and refuses a 
   expect stack.bytes == plain_stack(arguments, environment, entry)
   if needed > 0 {
     tight = Limits { argument_bytes: needed - 1 }
-    expect build(arguments, environment, entry, tight) fails :too_large(_)
+    expect build(arguments, environment, entry, tight) fails :too_large(needed - 1)
   }
 }
 

@@ -28,7 +28,12 @@ fn main() {
 
 `exec` returns the old program and the descriptors that it closed, for you to release. It fails with
 a `Refusal`, which has a message and an `errno()` such as `E2BIG`. A `Request` can also have an
-`environment`, and `limits` in place of the default 2 MiB of arguments and 8 MiB of stack.
+`environment`, and `limits` in place of the default 2 MiB of arguments and 8 MiB of stack. The stack
+has to be whole pages, and at least a page larger than the room for arguments. Building any other
+`Limits` panics, so check a size that comes from a user.
+
+`exec` can't borrow strings from the process that it changes. To pass those on, call its two halves:
+`Program.load`, and then `process.switch_to(thread, program)`.
 
 demo/main.stet shows a refused call, a successful one, and the stack that it built.
 
@@ -43,6 +48,10 @@ as demo/race.stet does on several cores. The first needs no lock, and none waits
 | `process.exit_thread(sibling)` | Retires a sibling, which calls it once it sees `must_stop` | Nothing |
 | `process.finish_exec()` | Swaps the program, closes descriptors and resets handlers. It returns none until the last sibling has gone | Nothing |
 
+Call `finish_exec` after `begin_exec` and after every exit, since nothing else completes the
+replacement. A sibling may be the one that finishes it, so check that `winner()` is still set before
+you save the winner's old registers, or they'll overwrite the new program's.
+
 Executables are in TOY, an invented format that `link` writes and src/executable.stet describes.
 The stack has the System V layout, which is drawn in src/stack.stet. The package doesn't run code,
 resolve paths or deliver signals.
@@ -53,16 +62,16 @@ resolve paths or deliver signals.
   scripts to a valid TOY file, they may all be executed, no segment reaches the stack, and the
   strings fit in the limit and have no zero byte. So does `exec`, for a live thread when no
   replacement is under way.
-- If the path leads to a valid executable and the strings pass the limit, the refusal is
+- If the path leads to a valid executable and the strings are over the limit, the refusal is
   `too_large`. `begin_exec` needs a loaded program, so no thread is stopped first.
 - The program has that executable's entry point, segments and bytes. No segment lies on page zero,
   on another segment or under the stack.
 - A plain executable gets exactly the arguments that were given. For each script, the first argument
   is replaced by the header's words and the script's path (src/meaning.stet has the rule). The
   environment is never changed.
-- The stack has those strings byte for byte and in order, each with its pointer, and no room for
-  another copy. Its auxiliary vector has the page size and the real entry point. What `arguments()`
-  and `environment()` return is those strings.
+- The stack has those strings byte for byte and in order, each with its pointer. The rest is its
+  fixed words and under 16 bytes of padding. Its auxiliary vector has the page size and the real
+  entry point. What `arguments()` and `environment()` return is those strings.
 - No damaged file or loop of scripts can make `exec` panic or hang.
 
 **Replacing**
@@ -90,21 +99,21 @@ proved.stet has the claims that are about several calls.
 - Those about `load` and `exec` are for an `open` that looks in a Map, which may hold any files.
   They don't cover one that has effects, or that gives two answers for one path.
 - They take each call to run alone, so your lock has to see to that.
-- They assume that memory doesn't run out. The few lines of `finish_exec` around the swap aren't
-  proved not to allocate.
+- They assume that memory doesn't run out.
 
 ## What's only tested
-- Which refusal a call gets, apart from `too_large`, and its message and `errno()`.
+- Which refusal a call gets, apart from `too_large`, and any refusal's contents, message and
+  `errno()`.
 - An `open` that has effects, and a file system that makes up endless scripts.
+- That a call's memory depends on the limit and the largest file, however many scripts it follows.
+- That the rest of `finish_exec` and `switch_to` doesn't allocate after the point of no return.
+- That the stack's padding is zeros.
 - The default limits, `link` and `Descriptors.numbers`, and that `arguments()` and `environment()`
   never panic.
 - The race on several cores, which is simulated in many orders.
 
 Three plain models check the proved rules a second way: one of the stack, one of loading from every
 file system of three files, and one of the whole process under interleaved calls.
-
-That the stack is at least a page larger than the limit on arguments, and is whole pages, is checked
-at run time when you build `Limits`.
 
 ## Speed
 `stet build bench/main.stet -o tmp/bench` builds a benchmark. On one machine, a replacement took

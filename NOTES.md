@@ -1,22 +1,9 @@
 # Notes
 
 ## Open questions about the spec
-- **What is "one copy of each string"?** It's taken to mean that each of the caller's strings is
-  copied once, straight to its place on the new stack, and that the stack holds no other strings.
-  Two equal arguments don't share bytes, since a program that wrote to one would change the other.
-  The words of a `#!` line are first copied out of their file, so that it needn't stay in memory.
-- **Does a script's first argument arrive?** As on Unix, it doesn't: the script's path takes its
-  place, so that the interpreter can find the script. All the others arrive. The dropped one isn't
-  counted, so an oversized one is accepted. Linux would refuse it.
-- **What is "oversized"?** The spec gives no size, so it's a limit that the caller sets. The default
-  is Linux's usual 2 MiB. Should limits that don't fit together, such as a 1 MiB stack with that
-  default, be a refusal? Today building them panics.
-- **Should "any chain" have a limit on its length?** Only the limit on arguments stops one, so a
-  call may open some 150,000 scripts. Linux stops after a handful.
+- **Should limits that don't fit together be a refusal?** Today building them panics.
 - **Should the winner get a new id?** It keeps its own, so if it calls `set_thread` just after a
   sibling has finished the replacement, its old registers overwrite the new program's.
-- **Should an empty list of arguments be allowed?** It arrives empty. Linux now adds an empty first
-  argument, since programs that skip that one went on to read their environment as arguments.
 - **Should `open` be able to fail?** It can only say that there's no file, so a disk error has to be
   reported as ENOENT, or as EACCES.
 
@@ -46,8 +33,14 @@
   thread's registers and masks can still be set, and the winner keeps the last masks that it had.
 - A thread that has gone or has lost is told so by `exec`, whatever else is wrong with its request.
 - Environment strings needn't have an `=`.
-- The words that headers add count toward the limit on arguments. The first argument, which they
-  replace, isn't counted or checked. A single string has no limit of its own.
+- "One copy" means that each of the caller's strings is copied once, straight to its place on the
+  new stack. Equal strings don't share bytes. The words of a `#!` line are first copied out of their
+  file.
+- An empty list of arguments arrives empty.
+- A script's path replaces the first argument, which isn't counted or checked.
+- "Oversized" means over the caller's limit. The words that headers add count toward it, and a
+  single string has no limit of its own.
+- A chain has no limit on its length but the room for arguments.
 - Oversized strings are refused as too large even if one has a zero byte, or a segment reaches the
   stack. A broken chain is reported first, unless its headers' words are already over the limit.
 - A `#!` line may be any length, and ends at a line feed or the end of the file. Only spaces and

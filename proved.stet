@@ -102,6 +102,30 @@ pub fn replace_in_order(edit process: Process, winner: ThreadId, program: Progra
   process.finish_exec()
 }
 
+// A call finishes a replacement, any calls follow, and then one names a thread of the old program.
+// Returns whether that was accepted, and the process just before it, or none if nothing finished.
+pub fn call_late(
+  edit process: Process,
+  finishing: (ThreadId, Call),
+  between: [(ThreadId, Call)],
+  late: (ThreadId, Call),
+) -> (Bool, Process)? {
+  require finishing.1 is :finish | :switch_to(_) | :exec(_, _)
+  require late.1 is :spawn(_) | :set_thread(_) | :exit | :begin(_) | :switch_to(_) | :exec(_, _)
+  proved require process.threads.has(late.0) or process.has_gone(late.0)
+  claim if result is some((is_accepted, before)) { not is_accepted and identical(process, before) }
+
+  if not attempt(edit process, finishing.0, finishing.1) { return none }
+  for (caller, call) in between {
+    invariant process.has_gone(late.0)
+
+    _ = attempt(edit process, caller, call)
+  }
+
+  before = process
+  (attempt(edit process, late.0, late.1), before)
+}
+
 // Makes a call, and returns false if it's refused, or finishes nothing.
 fn attempt(edit process: Process, caller: ThreadId, call: Call) -> Bool {
   {

@@ -2,8 +2,6 @@
 
 ## Open questions about the spec
 - **Should limits that don't fit together be a refusal?** Today building them panics.
-- **Should the winner get a new id?** It keeps its own, so if it calls `set_thread` just after a
-  sibling has finished the replacement, its old registers overwrite the new program's.
 - **Should `open` be able to fail?** It can only say that there's no file, so a disk error has to be
   reported as ENOENT, or as EACCES.
 
@@ -22,12 +20,14 @@
 10. No segment lies under the stack, and AT_ENTRY is where the program starts.
 11. The memory that a call takes depends on the limit on arguments and on the largest file, however
     many scripts it follows.
+12. Once a replacement has finished, no call that names a thread of the old program changes
+    anything.
 
 ## Other rules
-- The thread that proceeds keeps its own id, and no id is used twice. On Linux it would take the
-  first thread's, but then a late call from that thread would be mistaken for the new program's.
-- The process's id, its ignored and pending signals, and the survivor's blocked and pending signals
-  are kept. The survivor's signal stack is dropped.
+- The new program's thread gets the next unused id. A refused call uses up none, and no id is used
+  twice. A call that needs an id after 2^63 - 1 of them panics, before the point of no return.
+- The process's id, its ignored and pending signals, and the winner's blocked and pending signals
+  are kept. The winner's signal stack is dropped.
 - While a replacement waits for siblings, no thread can be spawned and the winner can't exit. A
   descriptor that's marked or a handler that's set in that time is still closed or reset. Any live
   thread's registers and masks can still be set, and the winner keeps the last masks that it had.

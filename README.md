@@ -19,15 +19,22 @@ fn open(path: [u8]) -> File? {
 
 fn main() {
   var process = Process(1, Program.load(Request { path: "/sh", arguments: ["sh"] }, open))
-  process.exec(first_thread, Request { path: "/hello", arguments: ["hello", "world"] }, open)
+  request = Request { path: "/hello", arguments: ["hello", "world"] }
+  released = process.exec(first_thread, request, open)
+
+  // This prints "thread 2".
+  Console.print("thread {Int(released.new_thread)}")
 
   // This prints "/sh -e /hello world".
   Console.print(process.program.stack.arguments().map(word => word.utf8_lossy()).join(" "))
 }
 ```
 
-`exec` returns the old program and the descriptors that it closed, for you to release. It fails with
-a `Refusal`, which has a message and an `errno()` such as `E2BIG`. A `Request` can also have an
+`exec` returns the old program and the descriptors that it closed, for you to release. It also gives
+`new_thread`, the id of the new program's thread, since the caller's id has gone with its siblings'.
+It fails with a `Refusal`, which has a message and an `errno()` such as `E2BIG`.
+
+A `Request` can also have an
 `environment`, and `limits` in place of the default 2 MiB of arguments and 8 MiB of stack. The stack
 has to be whole pages, and at least a page larger than the room for arguments. Building any other
 `Limits` panics, so check a size that comes from a user.
@@ -44,13 +51,13 @@ as demo/race.stet does on several cores. The first needs no lock, and none waits
 | Step | What it does | What can go wrong |
 |-|-|-|
 | `Program.load(request, open)` | Checks the files and the arguments, and builds the new memory | A bad file, or bad arguments |
-| `process.begin_exec(thread, program)` | **Passes the point of no return** | Another thread got there first |
+| `process.begin_exec(thread, program)` | **Passes the point of no return**, and returns the id that the new program's thread will have | Another thread got there first |
 | `process.exit_thread(sibling)` | Retires a sibling, which calls it once it sees `must_stop` | Nothing |
 | `process.finish_exec()` | Swaps the program, closes descriptors and resets handlers. It returns none until the last sibling has gone | Nothing |
 
 Call `finish_exec` after `begin_exec` and after every exit, since nothing else completes the
-replacement. A sibling may be the one that finishes it, so check that `winner()` is still set before
-you save the winner's old registers, or they'll overwrite the new program's.
+replacement. Until it's finished, the winner works under its old id, and the new id names no thread.
+After that, a call that names any old thread gets `ESRCH`.
 
 Executables are in TOY, an invented format that `link` writes and src/executable.stet describes.
 The stack has the System V layout, which is drawn in src/stack.stet. The package doesn't run code,
@@ -84,6 +91,11 @@ resolve paths or deliver signals.
 - Whatever calls follow `begin_exec`, the old program stays until `finish_exec` installs the one
   that the winner gave. It does that as soon as the winner is alone, and never sooner. A thread that
   has gone never comes back.
+- The new program's thread has the next unused id, whether the replacement is whole or in steps.
+  That's the id that `begin_exec`, `finish_exec`, `switch_to` and `exec` give, and it names no thread
+  until the replacement is finished.
+- Once a replacement has finished, a call that names any thread of the old program, even the winner,
+  is refused and changes nothing, whatever calls come between.
 - `finish_exec` and a sibling's `exit_thread` can't fail, panic or hang. Neither the exit nor the
   swap itself allocates.
 - The new program has one thread, at its entry point, with the winner's blocked and pending signals.
@@ -99,7 +111,7 @@ proved.stet has the claims that are about several calls.
 - Those about `load` and `exec` are for an `open` that looks in a Map, which may hold any files.
   They don't cover one that has effects, or that gives two answers for one path.
 - They take each call to run alone, so your lock has to see to that.
-- They assume that memory doesn't run out.
+- They assume that memory doesn't run out, nor the 2^63 - 1 thread ids of a process.
 
 ## What's only tested
 - Which refusal a call gets, apart from `too_large`, and any refusal's contents, message and

@@ -3,7 +3,7 @@
 import ./src/chain { File }
 import ./src/descriptors { Descriptor }
 import ./src/meaning
-import ./src/process { Process, Released, Thread, ThreadId }
+import ./src/process { Process, Released, Thread, ThreadId, out_of_ids }
 import ./src/program { Program, Request }
 import ./src/signals { Action, Signal }
 
@@ -43,42 +43,45 @@ pub fn race(
 }
 
 // A live thread begins a replacement, and then any threads make any calls, up to the one that
-// finishes it. Returns whether one did.
+// finishes it. Returns the id that `begin_exec` gave, and whether a call finished it.
 pub fn replace_in_steps(
   edit process: Process,
   winner: ThreadId,
   program: Program,
   calls: [(ThreadId, Call)],
-) -> Bool {
+) -> (ThreadId, Bool) {
   require process.winner() is none and process.threads.has(winner)
   spec is_quiet = every (_, call) in calls { not call.edits_tables() }
   spec keeps_masks = every (caller, call) in calls {
     not (caller == winner and call is :set_thread(_))
   }
 
-  // The program is the old one until the end, and then it's the winner's, with no other thread.
-  claim identical(process.program, if result { program } else { old process.program })
-  claim if result { process.threads.size == 1 and process.threads.has(winner) }
-  claim result or process.is_switching_to(winner, program)
+  // The program is the old one until the end, and then it's the winner's.
+  claim identical(process.program, if result.1 { program } else { old process.program })
+  claim result.1 or process.is_switching_to(winner, program)
+
+  // The id that the winner was told names no thread until the end, and then it's the only one.
+  claim (old process).is_next_id(result.0) and process.threads.has(result.0) == result.1
+  claim if result.1 { process.threads.size == 1 }
 
   // The steps keep what a whole `exec` keeps, apart from what the threads change for themselves.
-  claim if result and is_quiet { process.is_successor_of(old process, winner) }
-  claim if result and keeps_masks { process.has_masks_of(old process, winner) }
+  claim if result.1 and is_quiet { process.is_successor_of(old process, result.0) }
+  claim if result.1 and keeps_masks { process.has_masks_of(result.0, old process, winner) }
 
-  _ = attempt(edit process, winner, :begin(program))
+  new_thread = process.begin_exec(winner, program) catch _ { never }
   for (caller, call) in calls {
-    invariant process.is_switching_to(winner, program)
+    invariant process.is_switching_to(winner, program) and process.is_next_id(new_thread)
     invariant if is_quiet {
       identical(process.descriptors, old process.descriptors)
         and identical(process.signals, old process.signals)
     }
 
-    invariant if keeps_masks { process.has_masks_of(old process, winner) }
+    invariant if keeps_masks { process.has_masks_of(winner, old process, winner) }
 
-    if attempt(edit process, caller, call) and call is :finish { return true }
+    if attempt(edit process, caller, call) and call is :finish { return (new_thread, true) }
   }
 
-  false
+  (new_thread, false)
 }
 
 spec fn Call.edits_tables(self) -> Bool { self is :put(_, _) | :close(_) | :set_action(_, _) }
@@ -86,8 +89,11 @@ spec fn Call.edits_tables(self) -> Bool { self is :put(_, _) | :close(_) | :set_
 // The steps as the README gives them always finish the replacement.
 pub fn replace_in_order(edit process: Process, winner: ThreadId, program: Program) -> Released? {
   require process.winner() is none and process.threads.has(winner)
-  claim succeeds and result is some(released) and released.came_from(old process)
-  claim identical(process.program, program) and process.is_successor_of(old process, winner)
+  claim succeeds
+    and result is some(released)
+    and released.came_from(old process)
+    and process.is_successor_of(old process, released.new_thread)
+  claim identical(process.program, program)
 
   process.begin_exec(winner, program)
   ids = process.threads.keys()
@@ -157,7 +163,7 @@ pub fn exec_among(
   files: Map<List<u8>, File>,
 ) {
   // No file, however damaged, and no loop of scripts can crash or hang the call.
-  claim never panics
+  claim never panics except [out_of_ids]
   claim terminates
 
   process.exec(caller, request, path => files.get(path))

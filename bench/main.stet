@@ -15,6 +15,7 @@ const shapes = [
 fn main() {
   file = File(execve.link(0x1000, [Section { address: 0x1000, access: :code, contents: "code" }]))
   var process = Process(1, Program.load(Request { path: "/a", arguments: [] }, _ => file))
+  var thread = first_thread
   memory = List.filled(2 << 20, u8('x'))
   lists = shapes.map(shape => {
     List.filled_by(shape.count, i => memory[i * shape.size..(i + 1) * shape.size])
@@ -24,7 +25,7 @@ fn main() {
   report = timing.run((edit bench) => {
     for index, arguments in lists {
       bench.time(shapes[index].name, paths, path => {
-        process.exec(first_thread, Request { path, arguments }, _ => file)
+        thread = process.exec(thread, Request { path, arguments }, _ => file).new_thread
         process.program.stack.pointer()
       })
     }

@@ -7,7 +7,9 @@ import execve { File, Process, Program, Request, Section, Thread, ThreadId, firs
 // Each call of the port holds the process's lock.
 locked port Shared = Process { spawn, begin_exec, exit_thread, finish_exec }
 
-data Outcome { thread: ThreadId, has_won: Bool, has_finished: Bool }
+// `promised` is the id that `begin_exec` told the winner, and `started` is the one that
+// `finish_exec` told whichever thread finished.
+data Outcome { thread: ThreadId, promised: ThreadId?, started: ThreadId? }
 
 fn load(path: Str) -> Program {
   file = File(execve.link(0x1000, [Section { address: 0x1000, access: :code, contents: path }]))
@@ -17,13 +19,12 @@ fn load(path: Str) -> Program {
 // What one thread does. Nobody has to wait, since whichever comes last finishes the replacement.
 fn attempt(thread: ThreadId) -> Outcome {
   program = load("/bin/choice-of-{Int(thread)}")
-  var has_won = true
-  Shared.begin_exec(thread, program) catch :replacing {
-    has_won = false
+  promised: ThreadId? = Shared.begin_exec(thread, program) catch :replacing {
     Shared.exit_thread(thread)
+    none
   }
 
-  Outcome { thread, has_won, has_finished: Shared.finish_exec() is not none }
+  Outcome { thread, promised, started: Shared.finish_exec()?.new_thread }
 }
 
 fn race(siblings: Size) -> List<Outcome> {
@@ -36,7 +37,12 @@ fn race(siblings: Size) -> List<Outcome> {
 
 fn main() {
   for outcome in race(3) {
-    verdict = if outcome.has_won { "runs the new program" } else { "lost, and was retired" }
+    verdict = if outcome.promised is some(id) {
+      "runs the new program as thread {Int(id)}"
+    } else {
+      "lost, and was retired"
+    }
+
     Console.print("thread {Int(outcome.thread)} {verdict}")
   }
 }

@@ -2,7 +2,7 @@ test "in any order, exactly one thread wins, and its replacement is finished onc
   siblings = each(1, 2, 3)
   simulate(only: [], () => {
     outcomes = race(siblings)
-    expect outcomes.count(outcome => outcome.has_won) == 1
-    expect outcomes.count(outcome => outcome.has_finished) == 1
+    expect outcomes.filter_map(outcome => outcome.promised) == [ThreadId(siblings + 2)]
+    expect outcomes.filter_map(outcome => outcome.started) == [ThreadId(siblings + 2)]
   })
 }

@@ -1,22 +1,84 @@
-// Calls that arrive after a replacement has finished, from threads of the old program.
+// The new program's thread has a new id, so calls that arrive late from old threads are refused.
 
-import execve { Process, Thread, first_thread }
-import ./helpers { load, worker }
+import cores
+import execve { Process, Refusal, Request, Thread, ThreadId, first_thread }
+import ./helpers { load, open, worker }
+
+// Thread 1 runs /old, spawns thread 2, and begins replacing the program with /new.
+fn waiting_process() -> Process {
+  var process = Process(1, load("/old"))
+  _ = process.spawn(first_thread, worker(2))
+  expect process.begin_exec(first_thread, load("/new")) == ThreadId(3)
+  expect process.finish_exec() is none
+  process
+}
 
 test "the winner's late calls don't reach the new program, if a sibling finished for it" {
-  var process = Process(1, load("/init"))
-  sibling = process.spawn(first_thread, worker(2))
-  process.begin_exec(first_thread, load("/sh"))
-  process.exit_thread(sibling)
-  expect process.finish_exec() is not none
+  var process = waiting_process()
+  process.exit_thread(ThreadId(2))
+  expect process.finish_exec()?.new_thread == ThreadId(3)
 
   before = process
-  if each(true, false) {
-    saved = Thread { instruction_pointer: 0x1002, stack_pointer: 0x9000 }
-    expect process.set_thread(first_thread, saved) fails :no_such_thread
-  } else {
-    expect process.exit_thread(first_thread) fails :no_such_thread
-  }
+  request = Request { path: "/old", arguments: [] }
+  expect process.set_thread(first_thread, worker(1)) fails :no_such_thread
+  expect process.exit_thread(first_thread) fails :no_such_thread
+  expect process.spawn(first_thread, worker(4)) fails :no_such_thread
+  expect process.exec(first_thread, request, open) fails :no_such_thread
+  expect process == before and process.threads.keys() == [ThreadId(3)]
+  expect process.threads[ThreadId(3)].instruction_pointer == 0x5000
+}
 
-  expect process == before
+test "until the replacement is finished, the winner has its old id and the new one names nothing" {
+  var process = waiting_process()
+  expect process.set_thread(ThreadId(3), worker(3)) fails :no_such_thread
+  process.set_thread(first_thread, worker(4))
+  process.exit_thread(ThreadId(2))
+  expect process.finish_exec() is not none
+
+  thread = process.threads[ThreadId(3)]
+  expect thread.instruction_pointer == 0x5000 and thread.blocked == 4
+}
+
+test "each replacement takes the next id, and a refused one takes none" {
+  var process = Process(1, load("/old"))
+  missing = Request { path: "/missing", arguments: [] }
+  expect process.exec(first_thread, missing, open) fails :not_found(_)
+  expect process.exec(first_thread, Request { ..missing, path: "/new" }, open).new_thread
+    == ThreadId(2)
+  expect process.exec(ThreadId(2), Request { ..missing, path: "/old" }, open).new_thread
+    == ThreadId(3)
+  expect process.spawn(ThreadId(3), worker(4)) == ThreadId(4)
+}
+
+type Kernel { process: Process }
+
+// Each call of the port holds the process's lock.
+locked port Shared = Kernel { save, exit, finish, threads }
+
+fn Kernel.save(edit self, thread: ThreadId) -> Bool {
+  @process.set_thread(thread, worker(4)) catch _ { return false }
+  true
+}
+
+fn Kernel.exit(edit self, thread: ThreadId) fails Refusal { @process.exit_thread(thread) }
+
+fn Kernel.finish(edit self) { _ = @process.finish_exec() }
+
+fn Kernel.threads(self) -> Map<ThreadId, Thread> { @process.threads }
+
+test "in any order, saving the winner's registers as a sibling finishes leaves the new ones alone" {
+  simulate(only: [], () => {
+    with Shared = Kernel { process: waiting_process() } {
+      were_saved = cores.map([first_thread, ThreadId(2)], thread => {
+        is_saved = Shared.save(thread)
+        if thread != first_thread { Shared.exit(thread) }
+        Shared.finish()
+        is_saved
+      })
+
+      threads = Shared.threads()
+      expect threads.keys() == [ThreadId(3)] and threads[ThreadId(3)].instruction_pointer == 0x5000
+      expect threads[ThreadId(3)].blocked == if were_saved[0] { 4 } else { 0 }
+    }
+  })
 }

@@ -85,17 +85,12 @@ test "the steps after the point of no return ask for no memory" {
   expect allocated == 0 and process.program.path == "/sh".bytes
 }
 
-fn allocated_by_switch(edit process: Process) -> Int {
-  var programs: List<Program> = [load("/sh")]
-  sim.bytes_allocated(() => {
-    process.switch_to(first_thread, programs.remove(0)) catch :replacing {}
-  })
-}
-
-test "a switch asks for no more memory than one that's refused at the point of no return" {
-  var accepted = process_with(each(0, 1000))
-  var refused = copy accepted
-  refused.begin_exec(first_thread, load("/init"))
-  expect allocated_by_switch(edit accepted) == allocated_by_switch(edit refused)
-  expect accepted.program.path == "/sh".bytes and refused.program.path == "/init".bytes
+test "a switch asks for no more memory than it takes to reach the point of no return" {
+  var switched = process_with(each(0, 1000))
+  var begun = copy switched
+  var programs: List<Program> = [load("/sh"), load("/sh")]
+  by_switch = sim.bytes_allocated(() => { switched.switch_to(first_thread, programs.remove(0)) })
+  by_begin = sim.bytes_allocated(() => { begun.begin_exec(first_thread, programs.remove(0)) })
+  expect by_switch == by_begin
+  expect switched.program.path == "/sh".bytes and begun.program.path == "/init".bytes
 }

@@ -1,7 +1,6 @@
 # Notes
 
 ## Open questions about the spec
-- **Should limits that don't fit together be a refusal?** Today building them panics.
 - **Should `open` be able to fail?** It can only say that there's no file, so a disk error has to be
   reported as ENOENT, or as EACCES.
 
@@ -22,6 +21,7 @@
     many scripts it follows.
 12. Once a replacement has finished, no call that names a thread of the old program changes
     anything.
+13. Whatever the limits are, I get the new program, or a refusal with my process exactly as it was.
 
 ## Other rules
 - The new program's thread gets the next unused id. A refused call uses up none, and no id is used
@@ -32,6 +32,8 @@
   descriptor that's marked or a handler that's set in that time is still closed or reset. Any live
   thread's registers and masks can still be set, and the winner keeps the last masks that it had.
 - A thread that has gone or has lost is told so by `exec`, whatever else is wrong with its request.
+- Bad limits get EINVAL whatever else is wrong with the request. A negative size is bad, and so is a
+  stack larger than all of user memory (2^47 bytes). One that only reaches a segment gets ENOMEM.
 - Environment strings needn't have an `=`.
 - "One copy" means that each of the caller's strings is copied once, straight to its place on the
   new stack. Equal strings don't share bytes. The words of a `#!` line are first copied out of their

@@ -34,10 +34,10 @@ fn main() {
 `new_thread`, the id of the new program's thread, since the caller's id has gone with its siblings'.
 It fails with a `Refusal`, which has a message and an `errno()` such as `E2BIG`.
 
-A `Request` can also have an
-`environment`, and `limits` in place of the default 2 MiB of arguments and 8 MiB of stack. The stack
-has to be whole pages, and at least a page larger than the room for arguments. Building any other
-`Limits` panics, so check a size that comes from a user.
+A `Request` can also have an `environment`, and `limits`. By default the stack is 8 MiB, and the room
+for arguments is a quarter of the stack. Any numbers make a `Limits`, so you can pass on a user's.
+The call gives `EINVAL`, and opens no file, unless the stack is whole pages of user memory and at
+least a page larger than the room for arguments.
 
 `exec` can't borrow strings from the process that it changes. To pass those on, call its two halves:
 `Program.load`, and then `process.switch_to(thread, program)`.
@@ -65,12 +65,14 @@ resolve paths or deliver signals.
 
 ## What's proved
 **Loading**
-- `Program.load` succeeds just when the request is good: its path leads through any number of
-  scripts to a valid TOY file, they may all be executed, no segment reaches the stack, and the
-  strings fit in the limit and have no zero byte. So does `exec`, for a live thread when no
-  replacement is under way.
-- If the path leads to a valid executable and the strings are over the limit, the refusal is
-  `too_large`. `begin_exec` needs a loaded program, so no thread is stopped first.
+- `Program.load` succeeds just when the request is good: its limits are valid, its path leads
+  through any number of scripts to a valid TOY file, they may all be executed, no segment reaches
+  the stack, and the strings fit in the limit and have no zero byte. So does `exec`, for a live
+  thread when no replacement is under way.
+- Building a `Limits` never panics. If they aren't valid, the refusal is `bad_limits`. Room for
+  arguments that isn't given is a quarter of the stack.
+- If the limits are valid, the path leads to a valid executable and the strings are over the limit,
+  the refusal is `too_large`. `begin_exec` needs a loaded program, so no thread is stopped first.
 - The program has that executable's entry point, segments and bytes. No segment lies on page zero,
   on another segment or under the stack.
 - A plain executable gets exactly the arguments that were given. For each script, the first argument
@@ -79,7 +81,7 @@ resolve paths or deliver signals.
 - The stack has those strings byte for byte and in order, each with its pointer. The rest is its
   fixed words and under 16 bytes of padding. Its auxiliary vector has the page size and the real
   entry point. What `arguments()` and `environment()` return is those strings.
-- No damaged file or loop of scripts can make `exec` panic or hang.
+- No limits, damaged file or loop of scripts can make `exec` panic or hang.
 
 **Replacing**
 - A call that's refused leaves the process exactly as it was, with all its threads.
@@ -114,13 +116,14 @@ proved.stet has the claims that are about several calls.
 - They assume that memory doesn't run out, nor the 2^63 - 1 thread ids of a process.
 
 ## What's only tested
-- Which refusal a call gets, apart from `too_large`, and any refusal's contents, message and
+- Which refusal a call gets, apart from those above, and any refusal's contents, message and
   `errno()`.
+- That bad limits are refused before any file is opened.
 - An `open` that has effects, and a file system that makes up endless scripts.
 - That a call's memory depends on the limit and the largest file, however many scripts it follows.
 - That the rest of `finish_exec` and `switch_to` doesn't allocate after the point of no return.
 - That the stack's padding is zeros.
-- The default limits, `link` and `Descriptors.numbers`, and that `arguments()` and `environment()`
+- The default stack size, `link` and `Descriptors.numbers`, and that `arguments()` and `environment()`
   never panic.
 - The race on several cores, which is simulated in many orders.
 

@@ -163,7 +163,7 @@ pub fn exec_among(
   request: Request,
   files: Map<List<u8>, File>,
 ) {
-  // No file, however damaged, and no loop of scripts can crash or hang the call.
+  // No limits, no file, however damaged, and no loop of scripts can crash or hang the call.
   claim never panics except [out_of_ids]
   claim terminates
 

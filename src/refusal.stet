@@ -3,6 +3,7 @@ import ./executable { Defect }
 // Why a call was refused. Whatever the reason, the process is as it was before the call.
 pub type Refusal =
   | too_large(Size)  // This holds the limit on arguments that was passed.
+  | bad_limits
   | zero_byte
   | not_found(List<u8>)  // These four hold the path at fault, which may be an interpreter's.
   | not_permitted(List<u8>)
@@ -16,7 +17,7 @@ pub type Refusal =
 pub fn Refusal.errno(self) -> Str {
   match self {
     :too_large(_) => "E2BIG"
-    :zero_byte => "EINVAL"
+    :bad_limits | :zero_byte => "EINVAL"
     :not_found(_) => "ENOENT"
     :not_permitted(_) => "EACCES"
     :bad_format(_, _) => "ENOEXEC"
@@ -31,6 +32,8 @@ pub Refusal is Shown {
   fn text(self) -> Text {
     match self {
       :too_large(limit) => "the arguments and environment need more than {limit} bytes"
+      :bad_limits => "the limits are invalid: the stack must be whole pages of user memory, "
+        + "and at least a page larger than the room for arguments"
       :zero_byte => "a string has a zero byte, which would cut it short"
       :not_found(path) => "there's no file at {path.utf8_lossy()}"
       :not_permitted(path) => "{path.utf8_lossy()} isn't marked as executable"

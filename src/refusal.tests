@@ -7,3 +7,7 @@ test described {
   :no_such_thread    => "ESRCH: the thread isn't in this process, or has been retired"
   :replacing         => "EAGAIN: a thread is already replacing the program"
 }
+
+test "bad limits are blamed on the limits" {
+  expect described(:bad_limits).starts_with("EINVAL: the limits are invalid: ")
+}

@@ -1,7 +1,7 @@
 // A kernel's users choose the limits, so they may be anything.
 
-import execve { Limits, Program, Request, first_thread }
-import ./helpers { busy_process, open }
+import execve { Limits, Program, Request, ThreadId, first_thread }
+import ./helpers { busy_process, load, open }
 
 fn outcome_with_stack(stack_bytes: Int) -> Text {
   request = Request { path: "/new", arguments: [], limits: Limits { stack_bytes } }
@@ -12,6 +12,39 @@ fn outcome_with_stack(stack_bytes: Int) -> Text {
 test outcome_with_stack {
   1 << 20 => "accepted"
   10_000  => "EINVAL"
+}
+
+test "unless it's given, the room for arguments is a quarter of the stack" {
+  (limits, room) = each((Limits { stack_bytes: 1 << 20 }, 262_144), (Limits {}, 2 << 20))
+  long = "a".repeat(room - 8)
+  request = Request { path: "/new", arguments: [long.bytes[1..]], limits }
+  expect Program.load(request, open).stack.arguments() == request.arguments
+  expect Program.load(Request { ..request, arguments: [long.bytes] }, open) fails :too_large(room)
+}
+
+test "limits that don't fit together are refused before any file is opened" {
+  limits = each(
+    Limits { stack_bytes: 1 << 20, argument_bytes: 2 << 20 },
+    Limits { stack_bytes: 10_000, argument_bytes: 100 },
+    Limits { stack_bytes: 8192, argument_bytes: 4097 },
+    Limits { stack_bytes: 4096 },
+  )
+
+  var process = busy_process()
+  request = Request { path: "/missing", arguments: [], limits }
+  expect process.exec(first_thread, request, _ => panic("a file was opened")) fails :bad_limits
+}
+
+test "a stack may be just a page larger than the room for arguments" {
+  expect outcome(Limits { stack_bytes: 8192, argument_bytes: 4096 }) == "accepted"
+}
+
+test "a thread that has gone or lost is told that, and not about its limits" {
+  var process = busy_process()
+  process.begin_exec(first_thread, load("/new"))
+  request = Request { path: "/new", arguments: [], limits: Limits { stack_bytes: 10_000 } }
+  expect process.exec(ThreadId(9), request, open) fails :no_such_thread
+  expect process.exec(ThreadId(2), request, open) fails :replacing
 }
 
 // What running /new with one argument of 1,015 bytes should give, which counts as 1,024.

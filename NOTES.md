@@ -1,8 +1,7 @@
 # Notes
 
 ## Open questions about the spec
-- **Should `open` be able to fail?** It can only say that there's no file, so a disk error has to be
-  reported as ENOENT, or as EACCES.
+None.
 
 ## Rules that must always hold
 1. If my call fails, my process is exactly as it was.
@@ -21,7 +20,8 @@
     many scripts it follows.
 12. Once a replacement has finished, no call that names a thread of the old program changes
     anything.
-13. Whatever the limits are, I get the new program, or a refusal with my process exactly as it was.
+13. Whatever the limits are, and whichever file `open` fails on, I get the new program, or a refusal
+    with my process exactly as it was.
 
 ## Other rules
 - The new program's thread gets the next unused id. A refused call uses up none, and no id is used
@@ -48,6 +48,8 @@
 - A `#!` line may be any length, and ends at a line feed or the end of the file. Only spaces and
   tabs are blanks, so a carriage return is part of a word. All that follows the interpreter's path
   is one argument.
+- If `open` fails, the call gets that error and the path that was being opened, and no more files
+  are opened. That counts as a broken chain.
 - Paths go to the caller's `open` as they're written. A chain is a loop when a path comes up twice.
 - The last thread may exit. The process then refuses every call that names a thread.
 - `must_stop` is false for a thread that has gone, even one that `exec` or `switch_to` retired.

@@ -6,13 +6,14 @@ marked descriptors and resets signal handlers. You get the new process, or the o
 Add it with `stet add PATH/TO/THIS/FOLDER kernel/execve`.
 
 ```stet
-import kernel/execve { File, Process, Program, Request, Section, first_thread }
+import kernel/execve { File, OpenError, Process, Program, Request, Section, first_thread }
 
-// Your file system goes here.
-fn open(path: [u8]) -> File? {
+// Your file system goes here. It returns none only if there's no such file.
+fn open(path: [u8]) -> File? fails OpenError {
   match try path.utf8() {
     "/sh" => File(execve.link(0x1000, [Section { address: 0x1000, access: :code, contents: "sh" }]))
     "/hello" => File(copy "#!/sh -e\n".bytes)
+    "/on-a-bad-disk" => fail :io
     else => none
   }
 }
@@ -33,6 +34,11 @@ fn main() {
 `exec` returns the old program and the descriptors that it closed, for you to release. It also gives
 `new_thread`, the id of the new program's thread, since the caller's id has gone with its siblings'.
 It fails with a `Refusal`, which has a message and an `errno()` such as `E2BIG`.
+
+If `open` fails, the call is refused as `cannot_open`, with that error's `errno()` and the path that
+was being opened, which may be an interpreter's. An `OpenError` is `io` (EIO), `not_a_directory`
+(ENOTDIR), `name_too_long` (ENAMETOOLONG), `access_denied` (EACCES), `too_many_links` (ELOOP),
+`too_many_files` (ENFILE), `out_of_memory` (ENOMEM) or `being_written` (ETXTBSY).
 
 A `Request` can also have an `environment`, and `limits`. By default the stack is 8 MiB, and the room
 for arguments is a quarter of the stack. Any numbers make a `Limits`, so you can pass on a user's.
@@ -66,14 +72,16 @@ resolve paths or deliver signals.
 ## What's proved
 **Loading**
 - `Program.load` succeeds just when the request is good: its limits are valid, its path leads
-  through any number of scripts to a valid TOY file, they may all be executed, no segment reaches
-  the stack, and the strings fit in the limit and have no zero byte. So does `exec`, for a live
-  thread when no replacement is under way.
+  through any number of scripts to a valid TOY file, they can all be opened and may be executed, no
+  segment reaches the stack, and the strings fit in the limit and have no zero byte. So does `exec`,
+  for a live thread when no replacement is under way.
 - Building a `Limits` never panics. If they aren't valid, the refusal is `bad_limits`. Room for
   arguments that isn't given is a quarter of the stack.
 - If the limits are valid, the path leads to a valid executable and the strings are over the limit,
   the refusal is `too_large`. `begin_exec` needs a loaded program, so no thread is stopped first.
-- The program has that executable's entry point, segments and bytes. No segment lies on page zero,
+- A path is only reported as missing if `open` returns none for it. A `cannot_open` holds a path
+  that `open` fails on, and the error that it fails with.
+- The program has the executable's entry point, segments and bytes. No segment lies on page zero,
   on another segment or under the stack.
 - A plain executable gets exactly the arguments that were given. For each script, the first argument
   is replaced by the header's words and the script's path (src/meaning.stet has the rule). The
@@ -81,7 +89,7 @@ resolve paths or deliver signals.
 - The stack has those strings byte for byte and in order, each with its pointer. The rest is its
   fixed words and under 16 bytes of padding. Its auxiliary vector has the page size and the real
   entry point. What `arguments()` and `environment()` return is those strings.
-- No limits, damaged file or loop of scripts can make `exec` panic or hang.
+- No limits, damaged file, failure of `open` or loop of scripts can make `exec` panic or hang.
 
 **Replacing**
 - A call that's refused leaves the process exactly as it was, with all its threads.
@@ -110,15 +118,16 @@ resolve paths or deliver signals.
 proved.stet has the claims that are about several calls.
 
 **Where the proofs stop**
-- Those about `load` and `exec` are for an `open` that looks in a Map, which may hold any files.
-  They don't cover one that has effects, or that gives two answers for one path.
+- Those about `load` and `exec` are for an `open` that looks in Maps, which may hold any files
+  and errors. They don't cover one that has effects, or that gives two answers for one path.
 - They take each call to run alone, so your lock has to see to that.
 - They assume that memory doesn't run out, nor the 2^63 - 1 thread ids of a process.
 
 ## What's only tested
-- Which refusal a call gets, apart from those above, and any refusal's contents, message and
-  `errno()`.
-- That bad limits are refused before any file is opened.
+- Which refusal a call gets, and what it holds, beyond what's said above. So it's tested that a
+  failure of `open` comes back as `cannot_open`.
+- Each refusal's message and `errno()`.
+- That bad limits are refused before any file is opened, and that none is opened after `open` fails.
 - An `open` that has effects, and a file system that makes up endless scripts.
 - That a call's memory depends on the limit and the largest file, however many scripts it follows.
 - That the rest of `finish_exec` and `switch_to` doesn't allocate after the point of no return.

@@ -24,6 +24,7 @@ pub type Executable = executable.Executable
 pub type Section = executable.Section
 pub type Segment = executable.Segment
 pub type File = chain.File
+pub type OpenError = refusal.OpenError
 pub type Limits = limits.Limits
 pub type Program = program.Program
 pub type Request = program.Request

@@ -6,7 +6,16 @@ import ./src/limits { Limits }
 import ./src/meaning
 import ./src/process { Process, Released, Thread, ThreadId, out_of_ids }
 import ./src/program { Program, Request }
+import ./src/refusal { OpenError }
 import ./src/signals { Action, Signal }
+
+// A file system that could hold anything, and fail on any path with any error.
+pub data Files { stored: Map<List<u8>, File>, errors: Map<List<u8>, OpenError> }
+
+fn Files.open(self, path: [u8]) -> File? fails OpenError {
+  if @errors.get(path) is some(error) { fail error }
+  @stored.get(path)
+}
 
 // Something that any thread might do while another replaces the program.
 pub type Call =
@@ -16,7 +25,7 @@ pub type Call =
   | begin(Program)
   | finish
   | switch_to(Program)
-  | exec(Request, Map<List<u8>, File>)
+  | exec(Request, Files)
   | put(Size, Descriptor)
   | close(Size)
   | set_action(Signal, Action)
@@ -143,7 +152,7 @@ fn attempt(edit process: Process, caller: ThreadId, call: Call) -> Bool {
       :begin(program) => process.begin_exec(caller, program)
       :finish => return process.finish_exec() is not none
       :switch_to(program) => process.switch_to(caller, program)
-      :exec(request, files) => process.exec(caller, request, path => files.get(path))
+      :exec(request, files) => process.exec(caller, request, path => files.open(path))
       :put(number, descriptor) => process.descriptors.put(number, descriptor)
       :close(number) => process.descriptors.close(number)
       :set_action(signal, action) => process.signals.set_action(signal, action)
@@ -157,17 +166,12 @@ fn attempt(edit process: Process, caller: ThreadId, call: Call) -> Bool {
 
 // The claims of a function that takes a closure are proved for the closures that it's given, so
 // this gives `exec` a file system that could hold anything.
-pub fn exec_among(
-  edit process: Process,
-  caller: ThreadId,
-  request: Request,
-  files: Map<List<u8>, File>,
-) {
-  // No limits, no file, however damaged, and no loop of scripts can crash or hang the call.
+pub fn exec_among(edit process: Process, caller: ThreadId, request: Request, files: Files) {
+  // No limits, damaged file, failure of `open` or loop of scripts can crash or hang the call.
   claim never panics except [out_of_ids]
   claim terminates
 
-  process.exec(caller, request, path => files.get(path))
+  process.exec(caller, request, path => files.open(path))
 }
 
 // `exec_among` takes any limits, and any numbers that a user chooses can be made into those.
@@ -179,9 +183,13 @@ pub fn limits_from(argument_bytes: Int, stack_bytes: Int) -> [Limits; 3] {
 
 // What a new program finds when it follows the pointers on its stack. The claims are in none of the
 // terms that `is_loaded_from` is made of, so they'd fail if one of those let a string be lost.
-pub proof fn strings_are_found(program: Program, request: Request, open: fn([u8]) -> File?) {
+pub proof fn strings_are_found(
+  program: Program,
+  request: Request,
+  open: fn([u8]) -> File? fails OpenError,
+) {
   (path, arguments, environment) = (request.path, request.arguments, request.environment)
-  is_script = open(path) is some(file) and file.contents.value.starts_with("#!")
+  is_script = open(path) returns some(file) and file.contents.value.starts_with("#!")
 
   require program.is_loaded_from(request, open)
 

@@ -1,11 +1,24 @@
 import ./executable { Defect }
 
+// What the caller's `open` can fail with. If there's just no file, it returns none instead.
+pub table OpenError | errno: Str     | description: Str {
+  io                | "EIO"          | "there was an input or output error"
+  not_a_directory   | "ENOTDIR"      | "a part of its path isn't a directory"
+  name_too_long     | "ENAMETOOLONG" | "its name is too long"
+  access_denied     | "EACCES"       | "access is denied"
+  too_many_links    | "ELOOP"        | "its path has too many symbolic links"
+  too_many_files    | "ENFILE"       | "too many files are open"
+  out_of_memory     | "ENOMEM"       | "there isn't enough memory"
+  being_written     | "ETXTBSY"      | "it's open for writing"
+}
+
 // Why a call was refused. Whatever the reason, the process is as it was before the call.
 pub type Refusal =
   | too_large(Size)  // This holds the limit on arguments that was passed.
   | bad_limits
   | zero_byte
-  | not_found(List<u8>)  // These four hold the path at fault, which may be an interpreter's.
+  | not_found(List<u8>)  // These five hold the path at fault, which may be an interpreter's.
+  | cannot_open(List<u8>, OpenError)
   | not_permitted(List<u8>)
   | bad_format(List<u8>, Defect)
   | interpreter_loop(List<u8>)
@@ -19,6 +32,7 @@ pub fn Refusal.errno(self) -> Str {
     :too_large(_) => "E2BIG"
     :bad_limits | :zero_byte => "EINVAL"
     :not_found(_) => "ENOENT"
+    :cannot_open(_, error) => error.errno
     :not_permitted(_) => "EACCES"
     :bad_format(_, _) => "ENOEXEC"
     :interpreter_loop(_) => "ELOOP"
@@ -36,6 +50,7 @@ pub Refusal is Shown {
         + "and at least a page larger than the room for arguments"
       :zero_byte => "a string has a zero byte, which would cut it short"
       :not_found(path) => "there's no file at {path.utf8_lossy()}"
+      :cannot_open(path, error) => "{path.utf8_lossy()} can't be opened: {error.description}"
       :not_permitted(path) => "{path.utf8_lossy()} isn't marked as executable"
       :bad_format(path, defect) => "{path.utf8_lossy()} can't be run: {defect.description}"
       :interpreter_loop(path) => "the interpreters of {path.utf8_lossy()} lead back to it"

@@ -1,6 +1,6 @@
 fn described(refusal: Refusal) -> Text { "{refusal.errno()}: {refusal}" }
 
-// chain.tests has the refusals that name a file.
+// chain.tests has the refusals for a bad or missing file.
 test described {
   :too_large(100)    => "E2BIG: the arguments and environment need more than 100 bytes"
   :no_room_for_stack => "ENOMEM: the executable has a segment where the stack goes"
@@ -10,4 +10,9 @@ test described {
 
 test "bad limits are blamed on the limits" {
   expect described(:bad_limits).starts_with("EINVAL: the limits are invalid: ")
+}
+
+test "an error from `open` names the path" {
+  expect described(:cannot_open(copy "/new".bytes, :io))
+    == "EIO: /new can't be opened: there was an input or output error"
 }

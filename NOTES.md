@@ -1,7 +1,9 @@
 # Notes
 
 ## Open questions about the spec
-None.
+- **Should the default room for arguments have a ceiling?** It's a quarter of the stack, however
+  large that is, and it's the only bound on a call's memory and on a chain's length. So a user who
+  chooses a huge stack lifts those too, unless the kernel sets `argument_bytes`.
 
 ## Rules that must always hold
 1. If my call fails, my process is exactly as it was.
@@ -33,7 +35,7 @@ None.
   thread's registers and masks can still be set, and the winner keeps the last masks that it had.
 - A thread that has gone or has lost is told so by `exec`, whatever else is wrong with its request.
 - Bad limits get EINVAL whatever else is wrong with the request. A negative size is bad, and so is a
-  stack larger than all of user memory (2^47 bytes). One that only reaches a segment gets ENOMEM.
+  stack larger than all of user memory (2^47 bytes).
 - Environment strings needn't have an `=`.
 - "One copy" means that each of the caller's strings is copied once, straight to its place on the
   new stack. Equal strings don't share bytes. The words of a `#!` line are first copied out of their

@@ -40,10 +40,11 @@ was being opened, which may be an interpreter's. An `OpenError` is `io` (EIO), `
 (ENOTDIR), `name_too_long` (ENAMETOOLONG), `access_denied` (EACCES), `too_many_links` (ELOOP),
 `too_many_files` (ENFILE), `out_of_memory` (ENOMEM) or `being_written` (ETXTBSY).
 
-A `Request` can also have an `environment`, and `limits`. By default the stack is 8 MiB, and the room
-for arguments is a quarter of the stack. Any numbers make a `Limits`, so you can pass on a user's.
-The call gives `EINVAL`, and opens no file, unless the stack is whole pages of user memory and at
-least a page larger than the room for arguments.
+A `Request` can also have an `environment`, and `limits`. By default the stack is 8 MiB, and the
+room for arguments is a quarter of the stack. Any numbers make a `Limits`. The call gives `EINVAL`,
+and opens no file, unless the stack is whole pages of user memory and at least a page larger than
+the room for arguments. That room is also what bounds a call's memory, so set `argument_bytes`
+yourself if your users may choose a stack that's larger than you could hold.
 
 `exec` can't borrow strings from the process that it changes. To pass those on, call its two halves:
 `Program.load`, and then `process.switch_to(thread, program)`.
@@ -102,8 +103,8 @@ resolve paths or deliver signals.
   that the winner gave. It does that as soon as the winner is alone, and never sooner. A thread that
   has gone never comes back.
 - The new program's thread has the next unused id, whether the replacement is whole or in steps.
-  That's the id that `begin_exec`, `finish_exec`, `switch_to` and `exec` give, and it names no thread
-  until the replacement is finished.
+  That's the id that `begin_exec`, `finish_exec`, `switch_to` and `exec` give, and it names no
+  thread until the replacement is finished.
 - Once a replacement has finished, a call that names any thread of the old program, even the winner,
   is refused and changes nothing, whatever calls come between.
 - `finish_exec` and a sibling's `exit_thread` can't fail, panic or hang. Neither the exit nor the
@@ -121,19 +122,19 @@ proved.stet has the claims that are about several calls.
 - Those about `load` and `exec` are for an `open` that looks in Maps, which may hold any files
   and errors. They don't cover one that has effects, or that gives two answers for one path.
 - They take each call to run alone, so your lock has to see to that.
-- They assume that memory doesn't run out, nor the 2^63 - 1 thread ids of a process.
+- They assume that memory doesn't run out, and that a process doesn't use up 2^63 - 1 thread ids.
 
 ## What's only tested
-- Which refusal a call gets, and what it holds, beyond what's said above. So it's tested that a
-  failure of `open` comes back as `cannot_open`.
+- Which refusal a call gets, and what it holds, beyond what's said above. That includes a failure of
+  `open` coming back as `cannot_open`.
 - Each refusal's message and `errno()`.
 - That bad limits are refused before any file is opened, and that none is opened after `open` fails.
 - An `open` that has effects, and a file system that makes up endless scripts.
 - That a call's memory depends on the limit and the largest file, however many scripts it follows.
 - That the rest of `finish_exec` and `switch_to` doesn't allocate after the point of no return.
 - That the stack's padding is zeros.
-- The default stack size, `link` and `Descriptors.numbers`, and that `arguments()` and `environment()`
-  never panic.
+- The default stack size, `link` and `Descriptors.numbers`, and that `arguments()` and
+  `environment()` never panic.
 - The race on several cores, which is simulated in many orders.
 
 Three plain models check the proved rules a second way: one of the stack, one of loading from every

@@ -1,9 +1,10 @@
 # Notes
 
 ## Open questions about the spec
-- **Should the default room for arguments have a ceiling?** It's a quarter of the stack, however
-  large that is, and it's the only bound on a call's memory and on a chain's length. So a user who
-  chooses a huge stack lifts those too, unless the kernel sets `argument_bytes`.
+- **Should a program that has been written to be refused, or wiped, if it's started again?** A
+  `Program` carries its writes. So if the kernel gives `switch_to`, `begin_exec` or `Process` one
+  that has already run, and not one that it has just loaded, that starts with its memory as it was
+  left (rule 8).
 
 ## Rules that must always hold
 1. If my call fails, my process is exactly as it was.
@@ -24,6 +25,11 @@
     anything.
 13. Whatever the limits are, and whichever file `open` fails on, I get the new program, or a refusal
     with my process exactly as it was.
+14. Whatever the addresses are and whatever memory holds, a call by address answers as the call with
+    those strings would, or gives EFAULT, E2BIG or ENAMETOOLONG with my process exactly as it was.
+    It never crashes, hangs or takes more memory than rule 11 allows.
+15. A write changes just the bytes that it names, in that one process, or nothing. It never reaches
+    a file, code, read-only data or the next program.
 
 ## Other rules
 - The new program's thread gets the next unused id. A refused call uses up none, and no id is used
@@ -36,6 +42,8 @@
 - A thread that has gone or has lost is told so by `exec`, whatever else is wrong with its request.
 - Bad limits get EINVAL whatever else is wrong with the request. A negative size is bad, and so is a
   stack larger than all of user memory (2^47 bytes).
+- Room for arguments that isn't given is a quarter of the stack, but at most 6 MiB. Room that's
+  given has no ceiling.
 - Environment strings needn't have an `=`.
 - "One copy" means that each of the caller's strings is copied once, straight to its place on the
   new stack. Equal strings don't share bytes. The words of a `#!` line are first copied out of their
@@ -56,3 +64,34 @@
 - The last thread may exit. The process then refuses every call that names a thread.
 - `must_stop` is false for a thread that has gone, even one that `exec` or `switch_to` retired.
 - No signal is special, so SIGKILL can be ignored, and then stays ignored in the new program.
+
+### Writing
+- A live thread can write anywhere in the stack or a writable segment, even across two that touch,
+  and even while a replacement waits. One that has gone gets ESRCH first, even for an empty write.
+- A write that can't be made whole gives EFAULT with the lowest address that can't be written. An
+  empty one is accepted at any address.
+- A segment ends at its last byte. The rest of that page can't be read or written.
+- `Program.byte_at` sees the writes, even in the program that a replacement hands back. A program's
+  `stack` and `executable`, and so the strings that it reports, stay as they started.
+- Writes take memory for the pages that they touch, however large the stack or segment is.
+
+### Replacing by address
+- An address is any unsigned 64-bit number. A string ends at its first zero byte. A list is 8-byte
+  little-endian pointers, aligned or not, and ends at a pointer of 0. A list at address 0 is empty.
+- Strings and lists may lie in any readable memory, overlap, and cross between parts that touch.
+  Later writes don't change a program that's been loaded.
+- A byte that's needed and can't be read gives EFAULT with its address. For a pointer, that's the
+  lowest of its bytes that can't be read.
+- A path with no zero in its first 4,096 bytes gives ENAMETOOLONG. The call that takes strings has
+  no such limit, and nor does an interpreter's path.
+- The path is copied out once, for `open` and `Program.path`. A script's goes to the stack from
+  there, in place of the first argument, whose pointer is read but whose string isn't.
+- When several things are wrong, the first of these decides:
+  1. The thread has gone or lost (for the whole call).
+  2. The limits are bad.
+  3. The path can't be read, or is too long. No file has been opened so far.
+  4. The chain is broken.
+  5. The strings, in order: what scripts add, the arguments, and the environment. It's E2BIG as soon
+     as they're over the limit, or EFAULT if a fault comes sooner. A string that a fault cuts off
+     counts as the bytes before the fault, plus 9. A pointer that can't be read counts as nothing.
+  6. A segment reaches the stack.

@@ -41,10 +41,10 @@ was being opened, which may be an interpreter's. An `OpenError` is `io` (EIO), `
 `too_many_files` (ENFILE), `out_of_memory` (ENOMEM) or `being_written` (ETXTBSY).
 
 A `Request` can also have an `environment`, and `limits`. By default the stack is 8 MiB, and the
-room for arguments is a quarter of the stack. Any numbers make a `Limits`. The call gives `EINVAL`,
-and opens no file, unless the stack is whole pages of user memory and at least a page larger than
-the room for arguments. That room is also what bounds a call's memory, so set `argument_bytes`
-yourself if your users may choose a stack that's larger than you could hold.
+room for arguments is a quarter of the stack, but at most 6 MiB. Any numbers make a `Limits`. The
+call gives `EINVAL`, and opens no file, unless the stack is whole pages of user memory and at least
+a page larger than the room for arguments. That room is also what bounds a call's memory and time,
+and `argument_bytes` has no ceiling, so don't give more than you could hold.
 
 `exec` can't borrow strings from the process that it changes. To pass those on, call its two halves:
 `Program.load`, and then `process.switch_to(thread, program)`.
@@ -77,7 +77,7 @@ resolve paths or deliver signals.
   segment reaches the stack, and the strings fit in the limit and have no zero byte. So does `exec`,
   for a live thread when no replacement is under way.
 - Building a `Limits` never panics. If they aren't valid, the refusal is `bad_limits`. Room for
-  arguments that isn't given is a quarter of the stack.
+  arguments that isn't given is a quarter of the stack, but at most 6 MiB.
 - If the limits are valid, the path leads to a valid executable and the strings are over the limit,
   the refusal is `too_large`. `begin_exec` needs a loaded program, so no thread is stopped first.
 - A path is only reported as missing if `open` returns none for it. A `cannot_open` holds a path

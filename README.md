@@ -51,6 +51,14 @@ and `argument_bytes` has no ceiling, so don't give more than you could hold.
 
 demo/main.stet shows a refused call, a successful one, and the stack that it built.
 
+## Memory
+`process.write(thread, address, bytes)` writes to the stack or to writable segments. If any byte
+can't be written, it writes nothing and gives `EFAULT` with the lowest such address. Each page is
+copied when it's first written, so a huge stack costs nothing until it's used.
+
+Read memory with `process.program.byte_at(address)`, which sees the writes. A program's `stack` and
+`executable` don't: they stay as it started, and so do `stack.arguments()` and `environment()`.
+
 ## The point of no return
 `exec` stops siblings where they are. If your threads really run at once, take its steps yourself,
 as demo/race.stet does on several cores. The first needs no lock, and none waits for a thread.

@@ -21,6 +21,7 @@ fn Files.open(self, path: [u8]) -> File? fails OpenError {
 pub type Call =
   | spawn(Thread)
   | set_thread(Thread)
+  | write(u64, List<u8>)
   | exit
   | begin(Program)
   | finish
@@ -62,12 +63,19 @@ pub fn replace_in_steps(
 ) -> (ThreadId, Bool) {
   require process.winner() is none and process.threads.has(winner)
   spec is_quiet = every (_, call) in calls { not call.edits_tables() }
+  spec never_writes = every (_, call) in calls { call is not :write(_, _) }
   spec keeps_masks = every (caller, call) in calls {
     not (caller == winner and call is :set_thread(_))
   }
 
-  // The program is the old one until the end, and then it's the winner's.
-  claim identical(process.program, if result.1 { program } else { old process.program })
+  // The program is the old one until the end, and then it's the winner's, which no write reached.
+  claim if result.1 {
+    identical(process.program, program)
+  } else {
+    process.program.differs_only_in_writes(old process.program)
+      and (not never_writes or identical(process.program, old process.program))
+  }
+
   claim result.1 or process.is_switching_to(winner, program)
 
   // The id that the winner was told names no thread until the end, and then it's the only one.
@@ -81,6 +89,8 @@ pub fn replace_in_steps(
   new_thread = process.begin_exec(winner, program) catch _ { never }
   for (caller, call) in calls {
     invariant process.is_switching_to(winner, program) and process.is_next_id(new_thread)
+    invariant process.program.differs_only_in_writes(old process.program)
+    invariant if never_writes { identical(process.program, old process.program) }
     invariant if is_quiet {
       identical(process.descriptors, old process.descriptors)
         and identical(process.signals, old process.signals)
@@ -94,7 +104,7 @@ pub fn replace_in_steps(
   (new_thread, false)
 }
 
-spec fn Call.edits_tables(self) -> Bool { self is :put(_, _) | :close(_) | :set_action(_, _) }
+fn Call.edits_tables(self) -> Bool { self is :put(_, _) | :close(_) | :set_action(_, _) }
 
 // The steps as the README gives them always finish the replacement.
 pub fn replace_in_order(edit process: Process, winner: ThreadId, program: Program) -> Released? {
@@ -127,7 +137,7 @@ pub fn call_late(
   late: (ThreadId, Call),
 ) -> (Bool, Process)? {
   require finishing.1 is :finish | :switch_to(_) | :exec(_, _)
-  require late.1 is :spawn(_) | :set_thread(_) | :exit | :begin(_) | :switch_to(_) | :exec(_, _)
+  require late.1 is not :finish and not late.1.edits_tables()
   proved require process.threads.has(late.0) or process.has_gone(late.0)
   claim if result is some((is_accepted, before)) { not is_accepted and identical(process, before) }
 
@@ -148,6 +158,7 @@ fn attempt(edit process: Process, caller: ThreadId, call: Call) -> Bool {
     match call {
       :spawn(thread) => _ = process.spawn(caller, thread)
       :set_thread(thread) => process.set_thread(caller, thread)
+      :write(address, bytes) => process.write(caller, address, bytes)
       :exit => process.exit_thread(caller)
       :begin(program) => process.begin_exec(caller, program)
       :finish => return process.finish_exec() is not none

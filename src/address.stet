@@ -11,3 +11,8 @@ pub type Address = Int where 0 <= it <= user_end
 
 // A number of bytes that user memory could hold.
 pub type Length = Int where 0 <= it <= user_end
+
+const zero_page: [u8; page_size] = [0; page_size]
+
+// Returns this many zero bytes, but at most a page of them.
+pub fn some_zeros(count: Size) -> [u8] { zero_page[..min(count, page_size)] }

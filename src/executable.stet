@@ -13,7 +13,7 @@
 //   4 bytes  how many bytes it has in the file. The rest of the segment is zeros
 //   4 bytes  its access: 0 for code, 1 for read-only data, 2 for writable data
 
-import ./address { Address, Length, page_size, user_end }
+import ./address { Address, Length, page_size, some_zeros, user_end }
 
 must only panic explicitly
 
@@ -48,6 +48,12 @@ pub type Executable {
   pub readonly file: Frozen<List<u8>>,
 }
   claim every segment in @segments { segment.offset + segment.stored_size <= @file.value.size }
+  claim every segment in @segments {
+    segment.address % 4096 == 0
+      and segment.stored_size <= segment.size
+      and segment.address + segment.size <= 1 << 47
+  }
+
   claim @segments.any(segment => segment.access is :code and segment.has(@entry))
 
   // A null pointer faults, and no address is in two segments.
@@ -113,6 +119,18 @@ fn parse_segment(file: [u8], at: Size) -> Segment fails Defect {
   Segment { address, size, access, offset, stored_size }
 }
 
+// Returns the segment that this address is in. It's a binary search, since a call by address asks
+// for each of its strings, and a file may have any number of segments.
+internal fn Executable.segment_at(self, address: Int) -> Segment? {
+  claim if result is some(found) { @segments.has(found) and found.has(address) }
+  claim every segment in @segments {
+    if segment.has(address) { result == segment }
+  }
+
+  segment = try @segments.get(@segments.partition_point(segment => segment.end() <= address))
+  if segment.has(address) { segment } else { none }
+}
+
 // Returns the byte that a segment puts at this address, if one does.
 pub fn Executable.byte_at(self, address: Int) -> u8? {
   claim (result is not none)
@@ -124,9 +142,23 @@ pub fn Executable.byte_at(self, address: Int) -> u8? {
     }
   }
 
-  segment = try @segments.first_where(segment => segment.has(address))
+  segment = try @segment_at(address)
   at = address - segment.address
   if at < segment.stored_size { @file.value[segment.offset + at] } else { 0 }
+}
+
+// Returns some of the bytes that a segment puts at this address and after it, if one does.
+internal fn Executable.run_at(self, address: Int) -> [u8]? {
+  claim (result is none) == (@byte_at(address) is none)
+  claim if result is some(run) {
+    0 < run.size <= user_end - address
+      and every at in address..address + run.size { @byte_at(at) == run[at - address] }
+  }
+
+  segment = try @segment_at(address)
+  at = address - segment.address
+  if at >= segment.stored_size { return some_zeros(segment.size - at) }
+  @file.value[segment.offset + at..Int(segment.offset) + segment.stored_size]
 }
 
 // A segment for `link` to write. In memory, `zeros` zero bytes follow its contents.

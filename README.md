@@ -59,9 +59,25 @@ copied when it's first written, so a huge stack costs nothing until it's used.
 Read memory with `process.program.byte_at(address)`, which sees the writes. A program's `stack` and
 `executable` don't: they stay as it started, and so do `stack.arguments()` and `environment()`.
 
+## Replacing by address
+`exec_at` takes what a real program passes: the addresses of a path, of a list of arguments and of a
+list for the environment. A string ends at a zero byte. A list is 8-byte little-endian pointers that
+end at a 0, and a list at address 0 is empty. Each string goes straight to the new stack.
+
+```stet
+process.write(thread, 0x3000, "/hello\0")
+process.write(thread, 0x3008, u64(0x3000).le_bytes())
+released = process.exec_at(thread, Addresses { path: 0x3000, arguments: 0x3008 }, open)
+```
+
+Any `u64` is safe to pass. A byte that's needed and can't be read gives `EFAULT` with its address,
+and a path with no zero in its first 4,096 bytes gives `ENAMETOOLONG`. NOTES.md says which refusal
+comes first. The loading step alone is `Program.load_at(process.program, addresses, open)`.
+
 ## The point of no return
 `exec` stops siblings where they are. If your threads really run at once, take its steps yourself,
-as demo/race.stet does on several cores. The first needs no lock, and none waits for a thread.
+as demo/race.stet does on several cores. None waits for a thread. `Program.load` needs no lock, but
+`Program.load_at` reads memory that siblings may write, so hold the lock or give it a copy.
 
 | Step | What it does | What can go wrong |
 |-|-|-|

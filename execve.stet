@@ -1,7 +1,8 @@
 // The kernel call that swaps a process's program for another, on a simulated process.
 //
 // Start with `Process.exec`, which is the whole call. If threads really run at once, use its parts:
-// `Program.load`, and then `Process.begin_exec`, `exit_thread` and `finish_exec`.
+// `Program.load`, and then `Process.begin_exec`, `exit_thread` and `finish_exec`. `exec_at` and
+// `Program.load_at` take the addresses of strings in the process's memory, which `write` fills.
 
 pub module
 
@@ -28,6 +29,7 @@ pub type OpenError = refusal.OpenError
 pub type Limits = limits.Limits
 pub type Program = program.Program
 pub type Request = program.Request
+pub type Addresses = program.Addresses
 pub type Refusal = refusal.Refusal
 pub type Stack = stack.Stack
 

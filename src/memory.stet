@@ -17,22 +17,23 @@ pub fn Program.byte_at(self, address: Int) -> u8? {
 }
 
 // Returns some of the bytes that start at this address, without a copy, or none if it would fault.
-fn Program.run_at(self, address: Int) -> [u8]? {
+internal fn Program.run_at(self, address: u64) -> [u8]? {
   claim if result is some(run) {
     run.size > 0 and @holds(address, run)
   } else {
     @peek(address) is none
   }
 
-  original = try (@stack.run_at(address) else @executable.run_at(address))
-  offset = address % page_size
+  at = try Address.of(address)
+  original = try (@stack.run_at(at) else @executable.run_at(at))
+  offset = at % page_size
   size = min(original.size, page_size - offset)
-  page = @written.get(address / page_size) else return original[..size]
+  page = @written.get(at / page_size) else return original[..size]
   page[offset..offset + size]
 }
 
 // Fills the buffer from this address, up to any fault. Returns how many bytes that was.
-fn Program.read_into(self, address: Address, edit buffer: [u8]) -> Size {
+internal fn Program.read_into(self, address: u64, edit buffer: [u8]) -> Size {
   claim result <= buffer.size and @holds(address, buffer[..result])
   claim result == buffer.size or @peek(address + result) is none
 
@@ -40,7 +41,7 @@ fn Program.read_into(self, address: Address, edit buffer: [u8]) -> Size {
   while done < buffer.size {
     invariant done <= buffer.size and @holds(address, buffer[..done])
 
-    run = @run_at(address + done) else break
+    run = @run_at(address + u64(done)) else break
     size = min(run.size, buffer.size - done)
     buffer[done..done + size].copy_from(run[..size])
     done += size
@@ -102,7 +103,7 @@ fn Program.copy_of_page(self, start: Address) -> Page {
 
   // The stack and each segment begin on a page boundary, so nothing follows a fault in its page.
   var page = List.filled(page_size, u8(0))
-  _ = @read_into(start, edit page)
+  _ = @read_into(u64(start), edit page)
   page
 }
 
@@ -116,6 +117,11 @@ pub spec fn Program.peek(self, address: Int) -> u8? {
 // Whether these bytes can be read at this address.
 pub spec fn Program.holds(self, address: Int, bytes: [u8]) -> Bool {
   every at in address..address + bytes.size { @peek(at) == bytes[at - address] }
+}
+
+// The bytes at this address, with a zero for any that can't be read.
+pub spec fn Program.bytes_at(self, address: Int, size: Int) -> [u8] {
+  range_list(address, address + size).map(at => @peek(at) else 0)
 }
 
 // The byte that the program started with. A segment comes first, so the stack can't hide one.

@@ -17,7 +17,8 @@ pub type Refusal =
   | too_large(Size)  // This holds the limit on arguments that was passed.
   | bad_limits
   | zero_byte
-  | fault(u64)           // This holds the address that can't be read or written.
+  | fault(u64)  // This holds the address that can't be read or written.
+  | path_too_long
   | not_found(List<u8>)  // These five hold the path at fault, which may be an interpreter's.
   | cannot_open(List<u8>, OpenError)
   | not_permitted(List<u8>)
@@ -33,6 +34,7 @@ pub fn Refusal.errno(self) -> Str {
     :too_large(_) => "E2BIG"
     :bad_limits | :zero_byte => "EINVAL"
     :fault(_) => "EFAULT"
+    :path_too_long => "ENAMETOOLONG"
     :not_found(_) => "ENOENT"
     :cannot_open(_, error) => error.errno
     :not_permitted(_) => "EACCES"
@@ -52,6 +54,7 @@ pub Refusal is Shown {
         + "and at least a page larger than the room for arguments"
       :zero_byte => "a string has a zero byte, which would cut it short"
       :fault(address) => "0x{address.hex(1)} is a bad address"
+      :path_too_long => "the path has no zero in its first 4,096 bytes"
       :not_found(path) => "there's no file at {path.utf8_lossy()}"
       :cannot_open(path, error) => "{path.utf8_lossy()} can't be opened: {error.description}"
       :not_permitted(path) => "{path.utf8_lossy()} isn't marked as executable"

@@ -36,6 +36,13 @@ pub fn load(path: Str, arguments: [[u8]] = []) -> Program {
   Program.load(Request { path, arguments }, open)
 }
 
+// Returns a list of pointers as it lies in memory.
+pub fn pointers(addresses: [u64]) -> List<u8> {
+  var bytes = List<u8>()
+  for address in addresses { bytes.put_le64(address) }
+  bytes
+}
+
 // A thread in the middle of its work, which differs from those with other numbers.
 pub fn worker(number: u8) -> Thread {
   Thread {

@@ -1,7 +1,9 @@
 // Interleaves the calls of several threads, and compares the whole process with a plain model.
 
-import execve { Action, Descriptor, Process, Released, Request, Thread, ThreadId }
+import execve { Action, Addresses, Descriptor, Process, Released, Request, Thread, ThreadId }
 import ./helpers { busy_process, load, open, worker }
+
+const floor = (1 << 47) - (8 << 20)
 
 type Id = Int where 1 <= it <= 6
 type Number = Int where 0 <= it < 10
@@ -9,11 +11,13 @@ type Number = Int where 0 <= it < 10
 type Call =
   | spawn
   | set_thread(u8)
+  | write(u8)
   | exit
   | begin
   | switch_to
   | exec
   | failing_exec
+  | failing_exec_at
   | finish
   | put(Number, Descriptor)
   | close(Number)
@@ -34,6 +38,7 @@ data Model {
   threads: Map<Int, Thread> = Map.of_pairs([(1, worker(1)), (2, worker(2)), (3, worker(3))]),
   last_id: Int = 3,
   program: Text = "old",
+  lowest_byte: u8 = 0,  // This is the byte at the stack's floor, which is where writes go.
   begun: (Int, Text)? = none,
   descriptors: Map<Size, Descriptor> = Map.of_pairs([
     (0, Descriptor { file: 100 }),
@@ -44,8 +49,8 @@ data Model {
 }
 
 fn Model.apply(edit self, id: Id, call: Call, label: Str) -> Outcome {
-  needs_turn = call is :spawn | :begin | :switch_to | :exec | :failing_exec
-  if (needs_turn or call is :set_thread(_) | :exit) and not @threads.has(id) {
+  needs_turn = call is :spawn | :begin | :switch_to | :exec | :failing_exec | :failing_exec_at
+  if (needs_turn or call is :set_thread(_) | :write(_) | :exit) and not @threads.has(id) {
     return :refused("ESRCH")
   }
 
@@ -59,6 +64,7 @@ fn Model.apply(edit self, id: Id, call: Call, label: Str) -> Outcome {
       @threads[@last_id] = worker(0)
     }
     :set_thread(number) => @threads[id] = worker(number)
+    :write(byte) => @lowest_byte = byte
     :exit => @threads.swap_remove(id)
     :begin => {
       @begun = (id, label)
@@ -66,6 +72,7 @@ fn Model.apply(edit self, id: Id, call: Call, label: Str) -> Outcome {
     }
     :switch_to | :exec => return @replace(id, label)
     :failing_exec => return :refused("ELOOP")
+    :failing_exec_at => return :refused("EFAULT")
     :finish => {
       if @threads.size > 1 { return :not_finished }
       (winner, program) = @begun.take() else return :not_finished
@@ -96,6 +103,7 @@ fn Model.replace(edit self, winner: Int, label: Str) -> Outcome {
   }
 
   @last_id += 1
+  @lowest_byte = 0
   @threads = Map.of_pairs([(@last_id, survivor)])
   @descriptors.retain((number, _) => not closed.has(number))
   @actions.retain((_, action) => action is :ignore)
@@ -104,6 +112,7 @@ fn Model.replace(edit self, winner: Int, label: Str) -> Outcome {
 
 fn Model.expect_same_as(self, process: Process) {
   expect process.id == 77 and process.program.stack.arguments()[1] == @program.bytes
+  expect process.program.byte_at(floor) == @lowest_byte
   expect process.threads == Map.of(@threads.keys(), id => (ThreadId(id), @threads[id]))
   expect process.winner().map(id => Int(id)) == @begun?.0
   for id in 0..=@last_id + 1 {
@@ -129,11 +138,13 @@ fn make_call(edit process: Process, thread: ThreadId, call: Call, label: Str) ->
   match call {
     :spawn => _ = process.spawn(thread, worker(0))
     :set_thread(number) => process.set_thread(thread, worker(number))
+    :write(byte) => process.write(thread, floor, [byte])
     :exit => process.exit_thread(thread)
     :begin => return :begun(Int(process.begin_exec(thread, load("/sh", request.arguments))))
     :switch_to => return replaced(process.switch_to(thread, load("/sh", request.arguments)))
     :exec => return replaced(process.exec(thread, request, open))
     :failing_exec => process.exec(thread, Request { ..request, path: "/loop" }, open)
+    :failing_exec_at => process.exec_at(thread, Addresses { path: 0, arguments: 0 }, open)
     :finish => return replaced(process.finish_exec() else return :not_finished)
     :put(number, descriptor) => process.descriptors.put(number, descriptor)
     :close(number) => process.descriptors.close(number)
@@ -169,7 +180,18 @@ fn replacement_by(winner: Id, loser: Id) -> List<(Id, Call)> {
 test "a loser, the winner and the new id agree with the model during a replacement, and after it" {
   (winner, loser) = each((Id(1), Id(2)), (2, 1))
   var steps = replacement_by(winner, loser)
-  call = each(Call.spawn, :set_thread(9), :exit, :begin, :switch_to, :exec, :failing_exec, :finish)
+  call = each(
+    Call.spawn,
+    :set_thread(9),
+    :write(9),
+    :exit,
+    :begin,
+    :switch_to,
+    :exec,
+    :failing_exec,
+    :failing_exec_at,
+    :finish,
+  )
   steps.insert(each(1..5), (each(loser, winner, 4), call))
   compare(steps)
 }

@@ -116,6 +116,26 @@ resolve paths or deliver signals.
   entry point. What `arguments()` and `environment()` return is those strings.
 - No limits, damaged file, failure of `open` or loop of scripts can make `exec` panic or hang.
 
+**Writing**
+- A write succeeds just when its thread is live and each byte is in the stack or a writable segment.
+  Those bytes then read as they were written, and every other byte reads as before.
+- Otherwise it changes nothing, and gives `ESRCH` for a thread that isn't live, or else `EFAULT` with
+  the lowest address that can't be written. It never panics or hangs.
+- It never changes the file, code, read-only data, the stack that the strings are reported from, or
+  a program that's waiting to be installed. A program that's just been loaded has no writes.
+
+**By address** (src/pointed.stet says which strings the addresses stand for)
+- `Program.load_at` succeeds just when the path is short enough, every byte that's needed can be
+  read, and the request with those strings is good. So does `exec_at`, for a live thread when no
+  replacement is under way. The program then has the executable and the strings, as above.
+- An `EFAULT` holds the first byte that's needed and can't be read. If the limits are valid, the
+  path leads to a valid executable and the strings before any fault are over the limit, the refusal
+  is `too_large`.
+- `Program.load_at` gives `path_too_long` just when the limits are valid, and the path's first 4,096
+  bytes can be read and have no zero.
+- No addresses or contents of memory can make `exec_at` panic or hang. What's said below of `exec`
+  holds for it too.
+
 **Replacing**
 - A call that's refused leaves the process exactly as it was, with all its threads.
 - Of two live threads that call `begin_exec`, the first proceeds and the second is refused, whatever
@@ -123,9 +143,9 @@ resolve paths or deliver signals.
 - `begin_exec` tells every sibling to stop, and changes nothing else. `spawn`, `set_thread` and
   `exit_thread` change only their one thread. Any live thread can call `set_thread`, and any but the
   winner can exit, even while a replacement waits.
-- Whatever calls follow `begin_exec`, the old program stays until `finish_exec` installs the one
-  that the winner gave. It does that as soon as the winner is alone, and never sooner. A thread that
-  has gone never comes back.
+- Whatever calls follow `begin_exec`, the old program stays, changed only by its threads' writes,
+  until `finish_exec` installs the one that the winner gave. It does that as soon as the winner is
+  alone, and never sooner. A thread that has gone never comes back.
 - The new program's thread has the next unused id, whether the replacement is whole or in steps.
   That's the id that `begin_exec`, `finish_exec`, `switch_to` and `exec` give, and it names no
   thread until the replacement is finished.
@@ -143,26 +163,33 @@ resolve paths or deliver signals.
 proved.stet has the claims that are about several calls.
 
 **Where the proofs stop**
-- Those about `load` and `exec` are for an `open` that looks in Maps, which may hold any files
-  and errors. They don't cover one that has effects, or that gives two answers for one path.
+- Those about `load` and `exec`, in either form, are for an `open` that looks in Maps, which may
+  hold any files and errors. They don't cover one that has effects, or that gives two answers for
+  one path.
 - They take each call to run alone, so your lock has to see to that.
 - They assume that memory doesn't run out, and that a process doesn't use up 2^63 - 1 thread ids.
 
 ## What's only tested
 - Which refusal a call gets, and what it holds, beyond what's said above. That includes a failure of
   `open` coming back as `cannot_open`.
+- That a call by address gets the very refusal that its strings would, and builds the very same
+  stack, and the order of its refusals beyond what's said above.
 - Each refusal's message and `errno()`.
-- That bad limits are refused before any file is opened, and that none is opened after `open` fails.
+- That bad limits and a path that can't be read are refused before any file is opened, and that none
+  is opened after `open` fails.
 - An `open` that has effects, and a file system that makes up endless scripts.
 - That a call's memory depends on the limit and the largest file, however many scripts it follows.
+- That a call by address copies each string once and takes memory only for what's within the limit,
+  and that writes take memory for just the pages that they touch.
 - That the rest of `finish_exec` and `switch_to` doesn't allocate after the point of no return.
 - That the stack's padding is zeros.
 - The default stack size, `link` and `Descriptors.numbers`, and that `arguments()` and
   `environment()` never panic.
-- The race on several cores, which is simulated in many orders.
+- The races on several cores, which are simulated in many orders.
 
-Three plain models check the proved rules a second way: one of the stack, one of loading from every
-file system of three files, and one of the whole process under interleaved calls.
+Five plain models check the proved rules a second way: one of the stack, one of loading from every
+file system of three files, one of writes, one of calls by address, and one of the whole process
+under interleaved calls.
 
 ## Speed
 `stet build bench/main.stet -o tmp/bench` builds a benchmark. On one machine, a replacement took

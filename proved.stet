@@ -5,7 +5,7 @@ import ./src/descriptors { Descriptor }
 import ./src/limits { Limits }
 import ./src/meaning
 import ./src/process { Process, Released, Thread, ThreadId, out_of_ids }
-import ./src/program { Program, Request }
+import ./src/program { Addresses, Program, Request }
 import ./src/refusal { OpenError }
 import ./src/signals { Action, Signal }
 
@@ -27,6 +27,7 @@ pub type Call =
   | finish
   | switch_to(Program)
   | exec(Request, Files)
+  | exec_at(Addresses, Files)
   | put(Size, Descriptor)
   | close(Size)
   | set_action(Signal, Action)
@@ -136,7 +137,7 @@ pub fn call_late(
   between: [(ThreadId, Call)],
   late: (ThreadId, Call),
 ) -> (Bool, Process)? {
-  require finishing.1 is :finish | :switch_to(_) | :exec(_, _)
+  require finishing.1 is :finish | :switch_to(_) | :exec(_, _) | :exec_at(_, _)
   require late.1 is not :finish and not late.1.edits_tables()
   proved require process.threads.has(late.0) or process.has_gone(late.0)
   claim if result is some((is_accepted, before)) { not is_accepted and identical(process, before) }
@@ -164,6 +165,7 @@ fn attempt(edit process: Process, caller: ThreadId, call: Call) -> Bool {
       :finish => return process.finish_exec() is not none
       :switch_to(program) => process.switch_to(caller, program)
       :exec(request, files) => process.exec(caller, request, path => files.open(path))
+      :exec_at(addresses, files) => process.exec_at(caller, addresses, path => files.open(path))
       :put(number, descriptor) => process.descriptors.put(number, descriptor)
       :close(number) => process.descriptors.close(number)
       :set_action(signal, action) => process.signals.set_action(signal, action)
@@ -183,6 +185,14 @@ pub fn exec_among(edit process: Process, caller: ThreadId, request: Request, fil
   claim terminates
 
   process.exec(caller, request, path => files.open(path))
+}
+
+pub fn exec_at_among(edit process: Process, caller: ThreadId, addresses: Addresses, files: Files) {
+  // Nor can any addresses, whatever memory holds.
+  claim never panics except [out_of_ids]
+  claim terminates
+
+  process.exec_at(caller, addresses, path => files.open(path))
 }
 
 // `exec_among` takes any limits, and any numbers that a user chooses can be made into those.

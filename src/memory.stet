@@ -36,6 +36,7 @@ internal fn Program.run_at(self, address: u64) -> [u8]? {
 internal fn Program.read_into(self, address: u64, edit buffer: [u8]) -> Size {
   claim result <= buffer.size and @holds(address, buffer[..result])
   claim result == buffer.size or @peek(address + result) is none
+  claim if @can_read(address, buffer.size) { buffer == @bytes_at(address, buffer.size) }
 
   var done: Size = 0
   while done < buffer.size {
@@ -119,8 +120,15 @@ pub spec fn Program.holds(self, address: Int, bytes: [u8]) -> Bool {
   every at in address..address + bytes.size { @peek(at) == bytes[at - address] }
 }
 
+pub spec fn Program.can_read(self, address: Int, size: Int) -> Bool {
+  every at in address..address + size { @peek(at) is not none }
+}
+
 // The bytes at this address, with a zero for any that can't be read.
 pub spec fn Program.bytes_at(self, address: Int, size: Int) -> [u8] {
+  claim result.size == max(size, 0)
+  claim every k in 0..result.size { result[k] == (@peek(address + k) else 0) }
+
   range_list(address, address + size).map(at => @peek(at) else 0)
 }
 

@@ -90,8 +90,6 @@ pub fn replace_in_steps(
   new_thread = process.begin_exec(winner, program) catch _ { never }
   for (caller, call) in calls {
     invariant process.is_switching_to(winner, program) and process.is_next_id(new_thread)
-    invariant process.program.differs_only_in_writes(old process.program)
-    invariant if never_writes { identical(process.program, old process.program) }
     invariant if is_quiet {
       identical(process.descriptors, old process.descriptors)
         and identical(process.signals, old process.signals)

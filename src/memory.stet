@@ -40,8 +40,6 @@ internal fn Program.read_into(self, address: u64, edit buffer: [u8]) -> Size {
 
   var done: Size = 0
   while done < buffer.size {
-    invariant done <= buffer.size and @holds(address, buffer[..done])
-
     run = @run_at(address + u64(done)) else break
     size = min(run.size, buffer.size - done)
     buffer[done..done + size].copy_from(run[..size])

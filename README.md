@@ -46,8 +46,8 @@ call gives `EINVAL`, and opens no file, unless the stack is whole pages of user 
 a page larger than the room for arguments. That room is also what bounds a call's memory and time,
 and `argument_bytes` has no ceiling, so don't give more than you could hold.
 
-`exec` can't borrow strings from the process that it changes. To pass those on, call its two halves:
-`Program.load`, and then `process.switch_to(thread, program)`.
+`exec` can't borrow strings from the process that it changes. To pass those on, use `exec_at`, or
+call its two halves: `Program.load`, and then `process.switch_to(thread, program)`.
 
 demo/main.stet shows a refused call, a successful one, and the stack that it built.
 
@@ -76,7 +76,7 @@ comes first. The loading step alone is `Program.load_at(process.program, address
 
 ## The point of no return
 `exec` stops siblings where they are. If your threads really run at once, take its steps yourself,
-as demo/race.stet does on several cores. None waits for a thread. `Program.load` needs no lock, but
+as demo/race.stet does on several cores. None waits for a thread. `Program.load` needs no lock.
 `Program.load_at` reads memory that siblings may write, so hold the lock or give it a copy.
 
 | Step | What it does | What can go wrong |
@@ -119,8 +119,8 @@ resolve paths or deliver signals.
 **Writing**
 - A write succeeds just when its thread is live and each byte is in the stack or a writable segment.
   Those bytes then read as they were written, and every other byte reads as before.
-- Otherwise it changes nothing, and gives `ESRCH` for a thread that isn't live, or else `EFAULT` with
-  the lowest address that can't be written. It never panics or hangs.
+- Otherwise it changes nothing, and gives `ESRCH` for a thread that isn't live, or else `EFAULT`
+  with the lowest address that can't be written. It never panics or hangs.
 - It never changes the file, code, read-only data, the stack that the strings are reported from, or
   a program that's waiting to be installed. A program that's just been loaded has no writes.
 

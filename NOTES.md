@@ -1,10 +1,7 @@
 # Notes
 
 ## Open questions about the spec
-- **Should a program that has been written to be refused, or wiped, if it's started again?** A
-  `Program` carries its writes. So if the kernel gives `switch_to`, `begin_exec` or `Process` one
-  that has already run, and not one that it has just loaded, that starts with its memory as it was
-  left (rule 8).
+None.
 
 ## Rules that must always hold
 1. If my call fails, my process is exactly as it was.
@@ -29,7 +26,9 @@
     those strings would, or gives EFAULT, E2BIG or ENAMETOOLONG with my process exactly as it was.
     It never crashes, hangs or takes more memory than rule 11 allows.
 15. A write changes just the bytes that it names, in that one process, or nothing. It never reaches
-    a file, code, read-only data or the next program.
+    a file, code, read-only data or the next program, unless I hand in the written one myself.
+16. Once a thread has gone, the word that it last named has been cleared.
+17. A thread's going changes no other byte, and naming a word changes none.
 
 ## Other rules
 - The new program's thread gets the next unused id. A refused call uses up none, and no id is used
@@ -63,6 +62,8 @@
 - Paths go to the caller's `open` as they're written. A chain is a loop when a path comes up twice.
 - The last thread may exit. The process then refuses every call that names a thread.
 - `must_stop` is false for a thread that has gone, even one that `exec` or `switch_to` retired.
+- A program that I hand in myself starts as it is, with any writes, and is neither refused nor
+  wiped.
 - No signal is special, so SIGKILL can be ignored, and then stays ignored in the new program.
 
 ### Writing
@@ -74,6 +75,19 @@
 - `Program.byte_at` sees the writes, even in the program that a replacement hands back. A program's
   `stack` and `executable`, and so the strings that it reports, stay as they started.
 - Writes take memory for the pages that they touch, however large the stack or segment is.
+
+### Exit words
+- A live thread can name its exit word, even while a replacement waits: four bytes at any unsigned
+  64-bit address, aligned or not. The last one named counts, and address 0 means none.
+- A thread that has gone gets ESRCH first, even for address 0. If any of the four bytes can't be
+  written, it's EFAULT with the lowest such address, and the thread keeps the word that it had.
+- Every thread starts with none, and one that has gone has none. `set_thread` leaves it alone.
+- The word becomes zero when its thread exits, even the last thread, or is retired by a replacement.
+  A sibling that exits while a replacement waits has its word cleared then, and the winner has when
+  it's finished. The zeros are in the program that's handed back, and never in the next one.
+- Words may overlap or be shared, and can be written like any other memory, even once cleared.
+- Naming a word takes memory for its one or two pages, as a write does, so that clearing it takes
+  none (rule 5). So, as after a write of the same bytes, the program may not be `==` to what it was.
 
 ### Replacing by address
 - An address is any unsigned 64-bit number. A string ends at its first zero byte. A list is 8-byte

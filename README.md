@@ -59,6 +59,10 @@ copied when it's first written, so a huge stack costs nothing until it's used.
 Read memory with `process.program.byte_at(address)`, which sees the writes. A program's `stack` and
 `executable` don't: they stay as it started, and so do `stack.arguments()` and `environment()`.
 
+A `Program` carries its writes. One that you hand to `Process`, `switch_to` or `begin_exec` starts
+as it is, at its entry point, and is neither refused nor wiped. That's how to restart one that you
+saved, such as the one that a replacement hands back. For fresh memory, load it again.
+
 ## Replacing by address
 `exec_at` takes what a real program passes: the addresses of a path, of a list of arguments and of a
 list for the environment. A string ends at a zero byte. A list is 8-byte little-endian pointers that

@@ -50,6 +50,23 @@ test "while a replacement waits, live threads write to the old program" {
   expect process.program == load("/old")
 }
 
+test "a program that's handed in starts as it is, with its writes" {
+  var process = Process(1, load("/old"))
+  process.write(first_thread, 0x3000, [7])
+  released = process.exec(first_thread, Request { path: "/new", arguments: [] }, open)
+  match each("new", "switch_to", "begin_exec") {
+    "new" => process = Process(2, released.program)
+    "switch_to" => process.switch_to(released.new_thread, released.program)
+    else => {
+      process.begin_exec(released.new_thread, released.program)
+      expect process.finish_exec() is not none
+    }
+  }
+
+  expect process.program == released.program and process.program.byte_at(0x3000) == 7
+  expect process.threads.values().map(thread => thread.instruction_pointer) == [0x1000]
+}
+
 test "a thread that has gone is told that, whatever it writes" {
   var process = Process(1, load("/old"))
   process.exit_thread(first_thread)

@@ -63,6 +63,23 @@ A `Program` carries its writes. One that you hand to `Process`, `switch_to` or `
 as it is, at its entry point, and is neither refused nor wiped. That's how to restart one that you
 saved, such as the one that a replacement hands back. For fresh memory, load it again.
 
+## Exit words
+A thread can name four bytes that become zero when it goes, which is how a thread library joins it.
+
+```stet
+process.set_exit_word(thread, 0x3000)
+word = process.exit_word(thread)  // Ask first, since a thread that has gone has none.
+process.exit_thread(thread)  // The word now reads 0, so wake whoever waits on it.
+```
+
+Every thread starts with none. The last word named counts, and address 0 means none. Naming changes
+no byte. If one can't be written, it gives `EFAULT` with the lowest such address, and the thread
+keeps the word that it had. Words needn't be aligned, and may overlap or be shared.
+
+A replacement clears the words of all the threads that it retires, even the winner's, when it's
+finished. Those zeros are in the program that's handed back. Naming a word copies its pages, as a
+write does, so clearing it takes no memory and can't fail.
+
 ## Replacing by address
 `exec_at` takes what a real program passes: the addresses of a path, of a list of arguments and of a
 list for the environment. A string ends at a zero byte. A list is 8-byte little-endian pointers that
@@ -87,8 +104,8 @@ as demo/race.stet does on several cores. None waits for a thread. `Program.load`
 |-|-|-|
 | `Program.load(request, open)` | Checks the files and the arguments, and builds the new memory | A bad file, or bad arguments |
 | `process.begin_exec(thread, program)` | **Passes the point of no return**, and returns the id that the new program's thread will have | Another thread got there first |
-| `process.exit_thread(sibling)` | Retires a sibling, which calls it once it sees `must_stop` | Nothing |
-| `process.finish_exec()` | Swaps the program, closes descriptors and resets handlers. It returns none until the last sibling has gone | Nothing |
+| `process.exit_thread(sibling)` | Retires a sibling and clears its exit word. The sibling calls it once it sees `must_stop` | Nothing |
+| `process.finish_exec()` | Clears the winner's exit word, swaps the program, closes descriptors and resets handlers. It returns none until the last sibling has gone | Nothing |
 
 Call `finish_exec` after `begin_exec` and after every exit, since nothing else completes the
 replacement. Until it's finished, the winner works under its old id, and the new id names no thread.

@@ -116,6 +116,12 @@ internal fn Program.prepare_word(edit self, address: u64) fails Refusal {
   @write(address, held)
 }
 
+// Zeros a word that has been prepared.
+internal fn Program.clear_word(edit self, address: u64) {
+  start = Int(address)
+  for at in start..start + exit_word_size { @written[at / page_size][at % page_size] = 0 }
+}
+
 // The claims above are written in terms of these definitions, which are never compiled.
 
 // `byte_at`, for a proof's numbers, which have no limit.

@@ -111,8 +111,35 @@ test "the steps after the point of no return ask for no memory" {
   expect allocated == 0 and process.program.path == "/sh".bytes
 }
 
+test "clearing exit words asks for no memory, even in pages that were never written" {
+  var process = process_with(100)
+  for index, id in process.threads.keys() {
+    process.set_exit_word(id, u64(process.program.stack.floor + index * 8192 + 4094))
+  }
+
+  process.begin_exec(first_thread, load("/sh"))
+  siblings = process.threads.keys().filter(id => process.must_stop(id))
+  allocated = sim.bytes_allocated(() => {
+    for sibling in siblings { process.exit_thread(sibling) }
+    _ = process.finish_exec()
+  })
+
+  expect allocated == 0 and process.program.path == "/sh".bytes
+}
+
+test "exit words take memory for just the pages that they touch" {
+  var process = busy_process()
+  floor = u64(process.program.stack.floor)
+  allocated = sim.bytes_allocated(() => {
+    for offset in 0..4096 { process.set_exit_word(first_thread, floor + u64(offset)) }
+  })
+
+  expect allocated < 3 * 4096
+}
+
 test "a switch asks for no more memory than it takes to reach the point of no return" {
   var switched = process_with(each(0, 1000))
+  switched.set_exit_word(first_thread, each(0, u64(switched.program.stack.floor)))
   var begun = copy switched
   var programs: List<Program> = [load("/sh"), load("/sh")]
   by_switch = sim.bytes_allocated(() => { switched.switch_to(first_thread, programs.remove(0)) })

@@ -1,6 +1,8 @@
 // Interleaves the calls of several threads, and compares the whole process with a plain model.
 
-import execve { Action, Addresses, Descriptor, Process, Released, Request, Thread, ThreadId }
+import execve {
+  Action, Addresses, Descriptor, Process, Program, Released, Request, Thread, ThreadId,
+}
 import ./helpers { busy_process, load, open, worker }
 
 const floor = (1 << 47) - (8 << 20)
@@ -8,10 +10,15 @@ const floor = (1 << 47) - (8 << 20)
 type Id = Int where 1 <= it <= 6
 type Number = Int where 0 <= it < 10
 
+// Where an exit word is, from the stack's floor. Nothing below that can be written.
+type Offset = Int where -1 <= it <= 4
+
 type Call =
   | spawn
   | set_thread(u8)
   | write(u8)
+  | name(Offset)
+  | name_none
   | exit
   | begin
   | switch_to
@@ -24,12 +31,12 @@ type Call =
   | set_action(Number, Action)
   | set_pending(u64)
 
-// A replacement gives back the old program's label, the file of each descriptor that it closed, and
-// the new thread's id.
+// A replacement gives back the old program's label and lowest bytes, the file of each descriptor
+// that it closed, and the new thread's id.
 type Outcome =
   | done
   | begun(Int)
-  | replaced(Text, Map<Size, Int>, Int)
+  | replaced(Text, [u8; 8], Map<Size, Int>, Int)
   | not_finished
   | refused(Text)
 
@@ -38,7 +45,8 @@ data Model {
   threads: Map<Int, Thread> = Map.of_pairs([(1, worker(1)), (2, worker(2)), (3, worker(3))]),
   last_id: Int = 3,
   program: Text = "old",
-  lowest_byte: u8 = 0,  // This is the byte at the stack's floor, which is where writes go.
+  lowest_bytes: [u8; 8] = [0; 8],  // These are at the stack's floor, where writes and words go.
+  words: Map<Int, Offset> = Map(),
   begun: (Int, Text)? = none,
   descriptors: Map<Size, Descriptor> = Map.of_pairs([
     (0, Descriptor { file: 100 }),
@@ -50,10 +58,8 @@ data Model {
 
 fn Model.apply(edit self, id: Id, call: Call, label: Str) -> Outcome {
   needs_turn = call is :spawn | :begin | :switch_to | :exec | :failing_exec | :failing_exec_at
-  if (needs_turn or call is :set_thread(_) | :write(_) | :exit) and not @threads.has(id) {
-    return :refused("ESRCH")
-  }
-
+  needs_thread = needs_turn or call is :set_thread(_) | :write(_) | :name(_) | :name_none | :exit
+  if needs_thread and not @threads.has(id) { return :refused("ESRCH") }
   if @begun is some((winner, _)) and (needs_turn or (call is :exit and id == winner)) {
     return :refused("EAGAIN")
   }
@@ -64,8 +70,11 @@ fn Model.apply(edit self, id: Id, call: Call, label: Str) -> Outcome {
       @threads[@last_id] = worker(0)
     }
     :set_thread(number) => @threads[id] = worker(number)
-    :write(byte) => @lowest_byte = byte
-    :exit => @threads.swap_remove(id)
+    :write(byte) => @lowest_bytes = [byte; 8]
+    :name(offset) if offset < 0 => return :refused("EFAULT")
+    :name(offset) => @words[id] = offset
+    :name_none => @words.swap_remove(id)
+    :exit => @retire(id)
     :begin => {
       @begun = (id, label)
       return :begun(@last_id + 1)
@@ -87,6 +96,13 @@ fn Model.apply(edit self, id: Id, call: Call, label: Str) -> Outcome {
   :done
 }
 
+fn Model.retire(edit self, id: Int) {
+  @threads.swap_remove(id)
+  if @words.swap_remove(id) is some(offset) {
+    for at in offset..offset + 4 { @lowest_bytes[at] = 0 }
+  }
+}
+
 fn Model.replace(edit self, winner: Int, label: Str) -> Outcome {
   // The stack has 11 words, "sh" and the label.
   stack_size = (11 * 8 + 3 + label.size + 1).round_up(16)
@@ -102,22 +118,23 @@ fn Model.replace(edit self, winner: Int, label: Str) -> Outcome {
     if descriptor.close_on_exec { closed[number] = descriptor.file }
   }
 
+  for id in @threads.keys() { @retire(id) }
   @last_id += 1
-  @lowest_byte = 0
   @threads = Map.of_pairs([(@last_id, survivor)])
   @descriptors.retain((number, _) => not closed.has(number))
   @actions.retain((_, action) => action is :ignore)
-  :replaced(replace(edit @program, label), closed, @last_id)
+  :replaced(replace(edit @program, label), replace(edit @lowest_bytes, [0; 8]), closed, @last_id)
 }
 
 fn Model.expect_same_as(self, process: Process) {
   expect process.id == 77 and process.program.stack.arguments()[1] == @program.bytes
-  expect process.program.byte_at(floor) == @lowest_byte
+  expect lowest_bytes_of(process.program) == @lowest_bytes
   expect process.threads == Map.of(@threads.keys(), id => (ThreadId(id), @threads[id]))
   expect process.winner().map(id => Int(id)) == @begun?.0
   for id in 0..=@last_id + 1 {
     has_lost = @begun is some((winner, _)) and id != winner
     expect process.must_stop(ThreadId(id)) == (has_lost and @threads.has(id))
+    expect process.exit_word(ThreadId(id)) == @words.get(id).map(offset => u64(floor + offset))
   }
 
   expect process.descriptors.numbers() == @descriptors.keys().sorted()
@@ -128,9 +145,18 @@ fn Model.expect_same_as(self, process: Process) {
   }
 }
 
+fn lowest_bytes_of(program: Program) -> [u8; 8] {
+  var bytes = [u8(0); 8]
+  for at in 0..8 {
+    bytes[at] = program.byte_at(floor + at) else panic("it's in the stack")
+  }
+
+  bytes
+}
+
 fn replaced(released: Released) -> Outcome {
   label = released.program.stack.arguments()[1].utf8_lossy()
-  :replaced(label, released.closed, Int(released.new_thread))
+  :replaced(label, lowest_bytes_of(released.program), released.closed, Int(released.new_thread))
 }
 
 fn make_call(edit process: Process, thread: ThreadId, call: Call, label: Str) -> Outcome {
@@ -138,7 +164,9 @@ fn make_call(edit process: Process, thread: ThreadId, call: Call, label: Str) ->
   match call {
     :spawn => _ = process.spawn(thread, worker(0))
     :set_thread(number) => process.set_thread(thread, worker(number))
-    :write(byte) => process.write(thread, floor, [byte])
+    :write(byte) => process.write(thread, floor, [byte; 8])
+    :name(offset) => process.set_exit_word(thread, u64(floor + offset))
+    :name_none => process.set_exit_word(thread, 0)
     :exit => process.exit_thread(thread)
     :begin => return :begun(Int(process.begin_exec(thread, load("/sh", request.arguments))))
     :switch_to => return replaced(process.switch_to(thread, load("/sh", request.arguments)))
@@ -165,7 +193,7 @@ fn compare(steps: [(Id, Call)]) {
     }
 
     expect outcome == model.apply(id, call, label)
-    expect outcome is :done | :begun(_) | :replaced(_, _, _) or process == before
+    expect outcome is :done | :begun(_) | :replaced(_, _, _, _) or process == before
     model.expect_same_as(process)
   }
 }
@@ -184,6 +212,9 @@ test "a loser, the winner and the new id agree with the model during a replaceme
     Call.spawn,
     :set_thread(9),
     :write(9),
+    :name(2),
+    :name(-1),
+    :name_none,
     :exit,
     :begin,
     :switch_to,
@@ -202,4 +233,15 @@ test "any calls between the steps of a replacement agree with the model" (
   var steps = replacement_by(2, 1)
   for (at, id, call) in others { steps.insert(at % (steps.size + 1), (id, call)) }
   compare(steps)
+}
+
+test "any calls agree with the model when every thread has a word that isn't zero" (
+  offsets: [Offset; 3],
+  others: List<(u8, Id, Call)>,
+) {
+  var steps = replacement_by(2, 1)
+  for (at, id, call) in others { steps.insert(at % (steps.size + 1), (id, call)) }
+  var first: List<(Id, Call)> = [(1, :write(0xff))]
+  for index, offset in offsets { first.push((index + 1, :name(offset))) }
+  compare(first + steps)
 }

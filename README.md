@@ -145,6 +145,16 @@ resolve paths or deliver signals.
 - It never changes the file, code, read-only data, the stack that the strings are reported from, or
   a program that's waiting to be installed. A program that's just been loaded has no writes.
 
+**Exit words**
+- Naming a word succeeds just when its thread is live, and the address is 0 or all four bytes can be
+  written. It changes no byte and no other thread's word, and never panics or hangs.
+- Otherwise it changes nothing, and gives `ESRCH` for a thread that isn't live, or else `EFAULT`
+  with the lowest address that can't be written.
+- A thread starts with no word, has the last one that it named while it lives, and then has none.
+- When a thread exits, its word becomes zero. The program that a replacement hands back has zeros in
+  the words of all the threads that it retired. Neither changes any other byte, and with no word the
+  program is exactly as it was. No other call makes a thread go.
+
 **By address** (src/pointed.stet says which strings the addresses stand for)
 - `Program.load_at` succeeds just when the path is short enough, every byte that's needed can be
   read, and the request with those strings is good. So does `exec_at`, for a live thread when no
@@ -162,18 +172,19 @@ resolve paths or deliver signals.
 - Of two live threads that call `begin_exec`, the first proceeds and the second is refused, whatever
   calls come between, even those that finish the replacement.
 - `begin_exec` tells every sibling to stop, and changes nothing else. `spawn`, `set_thread` and
-  `exit_thread` change only their one thread. Any live thread can call `set_thread`, and any but the
-  winner can exit, even while a replacement waits.
-- Whatever calls follow `begin_exec`, the old program stays, changed only by its threads' writes,
-  until `finish_exec` installs the one that the winner gave. It does that as soon as the winner is
-  alone, and never sooner. A thread that has gone never comes back.
+  `exit_thread` change only their one thread, and an exit its word. Any live thread can call
+  `set_thread`, and any but the winner can exit, even while a replacement waits.
+- Whatever calls follow `begin_exec`, the old program stays, changed only by its threads' writes and
+  exit words, until `finish_exec` installs the one that the winner gave, exactly as it was given. It
+  does that as soon as the winner is alone, and never sooner. A thread that has gone never comes
+  back.
 - The new program's thread has the next unused id, whether the replacement is whole or in steps.
   That's the id that `begin_exec`, `finish_exec`, `switch_to` and `exec` give, and it names no
   thread until the replacement is finished.
 - Once a replacement has finished, a call that names any thread of the old program, even the winner,
   is refused and changes nothing, whatever calls come between.
 - `finish_exec` and a sibling's `exit_thread` can't fail, panic or hang. Neither the exit nor the
-  swap itself allocates.
+  swap itself allocates, even to clear a word.
 - The new program has one thread, at its entry point, with the winner's blocked and pending signals.
   It has all the unmarked descriptors and no others, no handlers, and the process's id and its
   ignored and pending signals. You get back the old program and just the marked descriptors' files.
@@ -201,7 +212,7 @@ proved.stet has the claims that are about several calls.
 - An `open` that has effects, and a file system that makes up endless scripts.
 - That a call's memory depends on the limit and the largest file, however many scripts it follows.
 - That a call by address copies each string once and takes memory only for what's within the limit,
-  and that writes take memory for just the pages that they touch.
+  and that writes and exit words take memory for just the pages that they touch.
 - That the rest of `finish_exec` and `switch_to` doesn't allocate after the point of no return.
 - That the stack's padding is zeros.
 - The default stack size, `link` and `Descriptors.numbers`, and that `arguments()` and

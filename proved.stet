@@ -22,6 +22,7 @@ pub type Call =
   | spawn(Thread)
   | set_thread(Thread)
   | write(u64, List<u8>)
+  | set_exit_word(u64)
   | exit
   | begin(Program)
   | finish
@@ -64,7 +65,8 @@ pub fn replace_in_steps(
 ) -> (ThreadId, Bool) {
   require process.winner() is none and process.threads.has(winner)
   spec is_quiet = every (_, call) in calls { not call.edits_tables() }
-  spec never_writes = every (_, call) in calls { call is not :write(_, _) }
+  spec never_writes = (old process).has_no_words()
+    and every (_, call) in calls { call is not :write(_, _) | :set_exit_word(_) }
   spec keeps_masks = every (caller, call) in calls {
     not (caller == winner and call is :set_thread(_))
   }
@@ -95,6 +97,10 @@ pub fn replace_in_steps(
         and identical(process.signals, old process.signals)
     }
 
+    invariant if never_writes {
+      process.has_no_words() and identical(process.program, old process.program)
+    }
+
     invariant if keeps_masks { process.has_masks_of(winner, old process, winner) }
 
     if attempt(edit process, caller, call) and call is :finish { return (new_thread, true) }
@@ -118,6 +124,7 @@ pub fn replace_in_order(edit process: Process, winner: ThreadId, program: Progra
   ids = process.threads.keys()
   for index, id in ids {
     invariant every other, _ in process.threads { other == winner or ids[index..].has(other) }
+    invariant process.is_after_exits(old process)
 
     if process.must_stop(id) { process.exit_thread(id) }
   }
@@ -158,6 +165,7 @@ fn attempt(edit process: Process, caller: ThreadId, call: Call) -> Bool {
       :spawn(thread) => _ = process.spawn(caller, thread)
       :set_thread(thread) => process.set_thread(caller, thread)
       :write(address, bytes) => process.write(caller, address, bytes)
+      :set_exit_word(address) => process.set_exit_word(caller, address)
       :exit => process.exit_thread(caller)
       :begin(program) => process.begin_exec(caller, program)
       :finish => return process.finish_exec() is not none

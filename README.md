@@ -154,6 +154,8 @@ resolve paths or deliver signals.
 - When a thread exits, its word becomes zero. The program that a replacement hands back has zeros in
   the words of all the threads that it retired. Neither changes any other byte, and with no word the
   program is exactly as it was. No other call makes a thread go.
+- Whatever calls come between naming and going, the call by which a thread goes leaves zeros in the
+  word that it last named.
 
 **By address** (src/pointed.stet says which strings the addresses stand for)
 - `Program.load_at` succeeds just when the path is short enough, every byte that's needed can be

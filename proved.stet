@@ -158,29 +158,74 @@ pub fn call_late(
   (attempt(edit process, late.0, late.1), before)
 }
 
-// Makes a call, and returns false if it's refused, or finishes nothing.
-fn attempt(edit process: Process, caller: ThreadId, call: Call) -> Bool {
-  {
-    match call {
-      :spawn(thread) => _ = process.spawn(caller, thread)
-      :set_thread(thread) => process.set_thread(caller, thread)
-      :write(address, bytes) => process.write(caller, address, bytes)
-      :set_exit_word(address) => process.set_exit_word(caller, address)
-      :exit => process.exit_thread(caller)
-      :begin(program) => process.begin_exec(caller, program)
-      :finish => return process.finish_exec() is not none
-      :switch_to(program) => process.switch_to(caller, program)
-      :exec(request, files) => process.exec(caller, request, path => files.open(path))
-      :exec_at(addresses, files) => process.exec_at(caller, addresses, path => files.open(path))
-      :put(number, descriptor) => process.descriptors.put(number, descriptor)
-      :close(number) => process.descriptors.close(number)
-      :set_action(signal, action) => process.signals.set_action(signal, action)
-    }
-  } catch _ {
-    return false
+// A thread names a word, and then any threads make any calls, up to the one by which it goes.
+// Returns the address that it last named and the memory that it left, or none if it's still live.
+pub fn name_and_go(
+  edit process: Process,
+  thread: ThreadId,
+  address: u64,
+  calls: [(ThreadId, Call)],
+) -> (u64, Program)? {
+  claim if succeeds { (result is none) == process.threads.has(thread) }
+  claim if succeeds and result is some((word, memory)) {
+    word == 0 or every at in word..word + 4 { memory.peek(at) == 0 }
   }
 
-  true
+  process.set_exit_word(thread, address)
+  var named = address
+  for (caller, call) in calls {
+    invariant process.threads.has(thread)
+    invariant process.exit_word(thread) == if named == 0 { none } else { named }
+
+    spec before = process
+    released = perform(edit process, caller, call) catch _ { continue }
+    if caller == thread and call is :set_exit_word(word) { named = word }
+    if released is some(handed_back) {
+      proof shows_zeros(handed_back, before, thread)
+      return (named, handed_back.program)
+    }
+
+    if not process.threads.has(thread) { return (named, process.program) }
+  }
+
+  none
+}
+
+proof fn shows_zeros(released: Released, former: Process, thread: ThreadId) {
+  require released.came_from(former)
+  claim if former.exit_word(thread) is some(word) {
+    every at in word..word + 4 { released.program.peek(at) == 0 }
+  }
+
+  if former.exit_word(thread) is some(word) { prove former.program.is_writable(word + 3) }
+}
+
+// Makes a call, and returns false if it's refused, or finishes nothing.
+fn attempt(edit process: Process, caller: ThreadId, call: Call) -> Bool {
+  released = perform(edit process, caller, call) catch _ { return false }
+  call is not :finish or released is not none
+}
+
+// Makes a call, and returns what's handed back if it finishes a replacement.
+fn perform(edit process: Process, caller: ThreadId, call: Call) -> Released? {
+  match call {
+    :spawn(thread) => _ = process.spawn(caller, thread)
+    :set_thread(thread) => process.set_thread(caller, thread)
+    :write(address, bytes) => process.write(caller, address, bytes)
+    :set_exit_word(address) => process.set_exit_word(caller, address)
+    :exit => process.exit_thread(caller)
+    :begin(program) => process.begin_exec(caller, program)
+    :finish => return process.finish_exec()
+    :switch_to(program) => return process.switch_to(caller, program)
+    :exec(request, files) => return process.exec(caller, request, path => files.open(path))
+    :exec_at(addresses, files) =>
+      return process.exec_at(caller, addresses, path => files.open(path))
+    :put(number, descriptor) => process.descriptors.put(number, descriptor)
+    :close(number) => process.descriptors.close(number)
+    :set_action(signal, action) => process.signals.set_action(signal, action)
+  }
+
+  none
 }
 
 // The claims of a function that takes a closure are proved for the closures that it's given, so

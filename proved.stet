@@ -196,8 +196,6 @@ proof fn shows_zeros(released: Released, former: Process, thread: ThreadId) {
   claim if former.exit_word(thread) is some(word) {
     every at in word..word + 4 { released.program.peek(at) == 0 }
   }
-
-  if former.exit_word(thread) is some(word) { prove former.program.is_writable(word + 3) }
 }
 
 // Makes a call, and returns false if it's refused, or finishes nothing.

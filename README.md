@@ -116,13 +116,16 @@ The stack has the System V layout, which is drawn in src/stack.stet. The package
 resolve paths or deliver signals.
 
 ## What's proved
+`exec` and `exec_at` always refuse a thread that isn't live, and any call while a replacement is
+under way. The rules below on which requests they accept, and which refusal they give, are for all
+other calls.
+
 **Loading**
 - `Program.load` succeeds just when the request is good: its limits are valid, its path leads
   through any number of scripts to a valid TOY file, they can all be opened and may be executed, no
-  segment reaches the stack, and the strings fit in the limit and have no zero byte. So does `exec`,
-  for a live thread when no replacement is under way.
-- Building a `Limits` never panics. If they aren't valid, the refusal is `bad_limits`. Room for
-  arguments that isn't given is a quarter of the stack, but at most 6 MiB.
+  segment reaches the stack, and the strings fit in the limit and have no zero byte. So does `exec`.
+- Any numbers make a `Limits`, with no panic. Limits that aren't valid are refused as `bad_limits`.
+  Unless you give it, the room for arguments is a quarter of the stack, but at most 6 MiB.
 - If the limits are valid, the path leads to a valid executable and the strings are over the limit,
   the refusal is `too_large`. `begin_exec` needs a loaded program, so no thread is stopped first.
 - A path is only reported as missing if `open` returns none for it. A `cannot_open` holds a path
@@ -159,34 +162,34 @@ resolve paths or deliver signals.
 
 **By address** (src/pointed.stet says which strings the addresses stand for)
 - `Program.load_at` succeeds just when the path is short enough, every byte that's needed can be
-  read, and the request with those strings is good. So does `exec_at`, for a live thread when no
-  replacement is under way. The program then has the executable and the strings, as above.
+  read, and the request with those strings is good. So does `exec_at`. The new program has the
+  executable and the strings, as under Loading.
 - An `EFAULT` holds the first byte that's needed and can't be read. If the limits are valid, the
   path leads to a valid executable and the strings before any fault are over the limit, the refusal
   is `too_large`.
 - `Program.load_at` gives `path_too_long` just when the limits are valid, and the path's first 4,096
   bytes can be read and have no zero.
-- No addresses or contents of memory can make `exec_at` panic or hang. What's said below of `exec`
-  holds for it too.
+- No addresses or contents of memory can make `exec_at` panic or hang.
 
-**Replacing**
+**Replacing** (what's said of `exec` holds for `exec_at` too)
 - A call that's refused leaves the process exactly as it was, with all its threads.
-- Of two live threads that call `begin_exec`, the first proceeds and the second is refused, whatever
-  calls come between, even those that finish the replacement.
-- `begin_exec` tells every sibling to stop, and changes nothing else. `spawn`, `set_thread` and
-  `exit_thread` change only their one thread, and an exit its word. Any live thread can call
-  `set_thread`, and any but the winner can exit, even while a replacement waits.
-- Whatever calls follow `begin_exec`, the old program stays, changed only by its threads' writes and
-  exit words, until `finish_exec` installs the one that the winner gave, exactly as it was given. It
-  does that as soon as the winner is alone, and never sooner. A thread that has gone never comes
-  back.
+- If no replacement is under way and two live threads call `begin_exec`, the first proceeds and the
+  second is refused, whatever calls come between, even those that finish the replacement.
+- `begin_exec` tells every sibling to stop, and changes nothing else.
+- `spawn`, `set_thread` and `exit_thread` change only their one thread, except that an exit clears
+  its word. Any live thread can call `set_thread`, and any but the winner can exit, even while a
+  replacement waits. A thread that has gone never comes back.
+- Whatever calls follow `begin_exec`, the old program stays until a call of `finish_exec` finds the
+  winner alone. Till then only its threads' writes and exit words change it. That call installs the
+  winner's program, exactly as it was given.
 - The new program's thread has the next unused id, whether the replacement is whole or in steps.
   That's the id that `begin_exec`, `finish_exec`, `switch_to` and `exec` give, and it names no
   thread until the replacement is finished.
 - Once a replacement has finished, a call that names any thread of the old program, even the winner,
   is refused and changes nothing, whatever calls come between.
-- `finish_exec` and a sibling's `exit_thread` can't fail, panic or hang. Neither the exit nor the
-  swap itself allocates, even to clear a word.
+- `finish_exec` and a sibling's `exit_thread` can't fail, panic or hang. An exit takes no memory.
+  Nor does the part of `finish_exec` that clears words, swaps the program, closes descriptors and
+  resets handlers.
 - The new program has one thread, at its entry point, with the winner's blocked and pending signals.
   It has all the unmarked descriptors and no others, no handlers, and the process's id and its
   ignored and pending signals. You get back the old program and just the marked descriptors' files.
@@ -197,11 +200,14 @@ resolve paths or deliver signals.
 proved.stet has the claims that are about several calls.
 
 **Where the proofs stop**
-- Those about `load` and `exec`, in either form, are for an `open` that looks in Maps, which may
-  hold any files and errors. They don't cover one that has effects, or that gives two answers for
-  one path.
+- They take `open` to be a fixed table, which may hold any files and errors. They don't cover an
+  `open` that has effects, or that gives two answers for one path.
 - They take each call to run alone, so your lock has to see to that.
-- They assume that memory doesn't run out, and that a process doesn't use up 2^63 - 1 thread ids.
+- Calls on `process.descriptors` and `process.signals` name no thread, so one that's made late for
+  an old thread isn't refused, and changes the new program. Check first that the thread is live.
+- They assume that memory doesn't run out. If it does, your kernel stops and there's no refusal. A
+  small program can cause that if you give it a huge `argument_bytes`.
+- They assume that a process doesn't use up 2^63 - 1 thread ids.
 
 ## What's only tested
 - Which refusal a call gets, and what it holds, beyond what's said above. That includes a failure of

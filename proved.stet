@@ -17,7 +17,7 @@ fn Files.open(self, path: [u8]) -> File? fails OpenError {
   @stored.get(path)
 }
 
-// Something that any thread might do while another replaces the program.
+// Something that any thread, or the kernel, might do while a thread replaces the program.
 pub type Call =
   | spawn(Thread)
   | set_thread(Thread)
@@ -29,9 +29,11 @@ pub type Call =
   | switch_to(Program)
   | exec(Request, Files)
   | exec_at(Addresses, Files)
-  | put(Size, Descriptor)
-  | close(Size)
-  | set_action(Signal, Action)
+  | edit_for_thread(TableEdit)
+  | edit_for_kernel(TableEdit)
+
+// A change to the process's descriptors or signals.
+pub type TableEdit = put(Size, Descriptor) | close(Size) | set_action(Signal, Action)
 
 // Two live threads try to replace the program. The one that gets there first proceeds and the other
 // doesn't, whatever calls come between them, even if those finish the replacement.
@@ -109,7 +111,7 @@ pub fn replace_in_steps(
   (new_thread, false)
 }
 
-fn Call.edits_tables(self) -> Bool { self is :put(_, _) | :close(_) | :set_action(_, _) }
+fn Call.edits_tables(self) -> Bool { self is :edit_for_thread(_) | :edit_for_kernel(_) }
 
 // The steps as the README gives them always finish the replacement.
 pub fn replace_in_order(edit process: Process, winner: ThreadId, program: Program) -> Released? {
@@ -143,7 +145,7 @@ pub fn call_late(
   late: (ThreadId, Call),
 ) -> (Bool, Process)? {
   require finishing.1 is :finish | :switch_to(_) | :exec(_, _) | :exec_at(_, _)
-  require late.1 is not :finish and not late.1.edits_tables()
+  require late.1 is not :finish | :edit_for_kernel(_)  // These two name no thread.
   proved require process.threads.has(late.0) or process.has_gone(late.0)
   claim if result is some((is_accepted, before)) { not is_accepted and identical(process, before) }
 
@@ -218,9 +220,11 @@ fn perform(edit process: Process, caller: ThreadId, call: Call) -> Released? {
     :exec(request, files) => return process.exec(caller, request, path => files.open(path))
     :exec_at(addresses, files) =>
       return process.exec_at(caller, addresses, path => files.open(path))
-    :put(number, descriptor) => process.descriptors.put(number, descriptor)
-    :close(number) => process.descriptors.close(number)
-    :set_action(signal, action) => process.signals.set_action(signal, action)
+    :edit_for_thread(change) | :edit_for_kernel(change) => match change {
+      :put(number, descriptor) => process.descriptors.put(number, descriptor)
+      :close(number) => process.descriptors.close(number)
+      :set_action(signal, action) => process.signals.set_action(signal, action)
+    }
   }
 
   none

@@ -29,6 +29,7 @@ None.
     a file, code, read-only data or the next program, unless I hand in the written one myself.
 16. Once a thread has gone, the word that it last named has been cleared.
 17. A thread's going changes no other byte, and naming a word changes none.
+18. A thread that has gone can change no action or descriptor.
 
 ## Other rules
 - The new program's thread gets the next unused id. A refused call uses up none, and no id is used

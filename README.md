@@ -51,6 +51,21 @@ call its two halves: `Program.load`, and then `process.switch_to(thread, program
 
 demo/main.stet shows a refused call, a successful one, and the stack that it built.
 
+## Descriptors and signals
+When a thread asks for a change, use the call that names it. A thread that isn't live gets `ESRCH`,
+so a call that you finish late can't reach the new program. A live one may ask even while a
+replacement waits.
+
+| For a thread that asks | For the kernel itself |
+|-|-|
+| `process.open_descriptor(thread, number, descriptor)` | `process.descriptors.put(number, descriptor)` |
+| `process.close_descriptor(thread, number)` | `process.descriptors.close(number)` |
+| `process.set_action(thread, signal, action)` | `process.signals.set_action(signal, action)` |
+
+The kernel's own calls name no thread, and change whichever program is running, so keep them for
+what no thread asked for, such as setting up a new process. Opening or closing returns the
+descriptor that was at that number, if there was one, for you to release.
+
 ## Memory
 `process.write(thread, address, bytes)` writes to the stack or to writable segments. If any byte
 can't be written, it writes nothing and gives `EFAULT` with the lowest such address. Each page is
@@ -140,6 +155,12 @@ other calls.
   entry point. What `arguments()` and `environment()` return is those strings.
 - No limits, damaged file, failure of `open` or loop of scripts can make `exec` panic or hang.
 
+**Descriptors and signals**
+- `open_descriptor`, `close_descriptor` and `set_action` give `ESRCH` for a thread that isn't live,
+  and change nothing.
+- Otherwise they succeed, and change just that descriptor or action. The first two return the
+  descriptor that was there.
+
 **Writing**
 - A write succeeds just when its thread is live and each byte is in the stack or a writable segment.
   Those bytes then read as they were written, and every other byte reads as before.
@@ -203,8 +224,8 @@ proved.stet has the claims that are about several calls.
 - They take `open` to be a fixed table, which may hold any files and errors. They don't cover an
   `open` that has effects, or that gives two answers for one path.
 - They take each call to run alone, so your lock has to see to that.
-- Calls on `process.descriptors` and `process.signals` name no thread, so one that's made late for
-  an old thread isn't refused, and changes the new program. Check first that the thread is live.
+- They can't tell whether a call on `process.descriptors` or `process.signals` was really the
+  kernel's own. One that you make late for an old thread changes the new program.
 - They assume that memory doesn't run out. If it does, your kernel stops and there's no refusal. A
   small program can cause that if you give it a huge `argument_bytes`.
 - They assume that a process doesn't use up 2^63 - 1 thread ids.

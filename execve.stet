@@ -3,7 +3,8 @@
 // Start with `Process.exec`, which is the whole call. If threads really run at once, use its parts:
 // `Program.load`, and then `Process.begin_exec`, `exit_thread` and `finish_exec`. `exec_at` and
 // `Program.load_at` take the addresses of strings in the process's memory, which `write` fills.
-// `set_exit_word` names a word there, which is cleared when its thread goes.
+// `set_exit_word` names a word there, which is cleared when its thread goes. A thread changes its
+// process's tables by `open_descriptor`, `close_descriptor` and `set_action`.
 
 pub module
 

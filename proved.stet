@@ -220,7 +220,12 @@ fn perform(edit process: Process, caller: ThreadId, call: Call) -> Released? {
     :exec(request, files) => return process.exec(caller, request, path => files.open(path))
     :exec_at(addresses, files) =>
       return process.exec_at(caller, addresses, path => files.open(path))
-    :edit_for_thread(change) | :edit_for_kernel(change) => match change {
+    :edit_for_thread(change) => match change {
+      :put(number, descriptor) => process.open_descriptor(caller, number, descriptor)
+      :close(number) => process.close_descriptor(caller, number)
+      :set_action(signal, action) => process.set_action(caller, signal, action)
+    }
+    :edit_for_kernel(change) => match change {
       :put(number, descriptor) => process.descriptors.put(number, descriptor)
       :close(number) => process.descriptors.close(number)
       :set_action(signal, action) => process.signals.set_action(signal, action)

@@ -20,9 +20,9 @@ fn open(path: [u8]) -> File? {
 fn main() {
   var shell = Process(42, Program.load(Request { path: "/bin/sh", arguments: ["sh"] }, open))
   _ = shell.spawn(first_thread, Thread { instruction_pointer: 0x40_0004, stack_pointer: 0x9000 })
-  shell.descriptors.put(1, Descriptor { file: 7 })
-  shell.descriptors.put(3, Descriptor { file: 8, close_on_exec: true })
-  shell.signals.set_action(interrupt, :handler(0x40_0008))
+  shell.open_descriptor(first_thread, 1, Descriptor { file: 7 })
+  shell.open_descriptor(first_thread, 3, Descriptor { file: 8, close_on_exec: true })
+  shell.set_action(first_thread, interrupt, :handler(0x40_0008))
   print_process(shell)
 
   huge = "x".repeat(3 << 20)

@@ -27,7 +27,7 @@ pub fn Descriptors.numbers(self) -> List<Size> { (@kept.keys() + @marked.keys())
 // Opens a descriptor at this number, as `dup2` does, and returns any that it displaced.
 pub fn Descriptors.put(edit self, number: Size, descriptor: Descriptor) -> ignorable Descriptor? {
   claim @get(number) == descriptor and result == (old self).get(number)
-  claim every other: Size { other == number or @get(other) == (old self).get(other) }
+  claim @differ_only_in(number, old self)
 
   displaced = @close(number)
   if descriptor.close_on_exec {
@@ -42,7 +42,7 @@ pub fn Descriptors.put(edit self, number: Size, descriptor: Descriptor) -> ignor
 // Closes a descriptor and returns it, if it was open.
 pub fn Descriptors.close(edit self, number: Size) -> ignorable Descriptor? {
   claim @get(number) is none and result == (old self).get(number)
-  claim every other: Size { other == number or @get(other) == (old self).get(other) }
+  claim @differ_only_in(number, old self)
 
   closed = @get(number)
   @kept.swap_remove(number)
@@ -55,6 +55,11 @@ internal fn Descriptors.close_marked(edit self) -> Map<Size, OpenFile> {
   claim @are_unmarked_ones_of(old self) and (old self).has_marked_files(result)
 
   replace(edit @marked, Map())
+}
+
+// Whether every descriptor but this one is as it was in `former`.
+pub spec fn Descriptors.differ_only_in(self, number: Size, former: Descriptors) -> Bool {
+  every other: Size { other == number or @get(other) == former.get(other) }
 }
 
 // Whether this table has every unmarked descriptor of `former`, and nothing else.

@@ -26,10 +26,7 @@ pub fn Signals.new() -> Signals {
 pub fn Signals.action(self, signal: Signal) -> Action { @actions[signal - 1] }
 
 pub fn Signals.set_action(edit self, signal: Signal, action: Action) {
-  claim @action(signal) == action and @pending == old @pending
-  claim every other: Signal {
-    other == signal or @action(other) == (old self).action(other)
-  }
+  claim @action(signal) == action and @differ_only_in(signal, old self)
 
   @actions[signal - 1] = action
 }
@@ -42,6 +39,12 @@ internal fn Signals.reset_handlers(edit self) {
   for edit action in @actions {
     if action is :handler(_) { action = :default }
   }
+}
+
+// Whether the pending signals, and every action but this signal's, are as they were in `former`.
+pub spec fn Signals.differ_only_in(self, signal: Signal, former: Signals) -> Bool {
+  @pending == former.pending
+    and every other: Signal { other == signal or @action(other) == former.action(other) }
 }
 
 // Whether the same signals are ignored and pending as in `former`, and none has a handler.

@@ -30,11 +30,15 @@ type Call =
   | close(Number)
   | set_action(Number, Action)
   | set_pending(u64)
+  | ask_to_open(Number, Descriptor)  // These three name a thread, and the four above don't.
+  | ask_to_close(Number)
+  | ask_for_action(Number, Action)
 
 // A replacement gives back the old program's label and lowest bytes, the file of each descriptor
 // that it closed, and the new thread's id.
 type Outcome =
   | done
+  | gave_back(Descriptor?)
   | begun(Int)
   | replaced(Text, [u8; 8], Map<Size, Int>, Int)
   | not_finished
@@ -58,7 +62,7 @@ data Model {
 
 fn Model.apply(edit self, id: Id, call: Call, label: Str) -> Outcome {
   needs_turn = call is :spawn | :begin | :switch_to | :exec | :failing_exec | :failing_exec_at
-  needs_thread = needs_turn or call is :set_thread(_) | :write(_) | :name(_) | :name_none | :exit
+  needs_thread = call is not :finish | :put(_, _) | :close(_) | :set_action(_, _) | :set_pending(_)
   if needs_thread and not @threads.has(id) { return :refused("ESRCH") }
   if @begun is some((winner, _)) and (needs_turn or (call is :exit and id == winner)) {
     return :refused("EAGAIN")
@@ -91,6 +95,13 @@ fn Model.apply(edit self, id: Id, call: Call, label: Str) -> Outcome {
     :close(number) => @descriptors.swap_remove(number)
     :set_action(number, action) => @actions[number + 1] = action
     :set_pending(mask) => @pending = mask
+    :ask_to_open(number, descriptor) => {
+      displaced = @descriptors.swap_remove(number)
+      @descriptors[number] = descriptor
+      return :gave_back(displaced)
+    }
+    :ask_to_close(number) => return :gave_back(@descriptors.swap_remove(number))
+    :ask_for_action(number, action) => @actions[number + 1] = action
   }
 
   :done
@@ -178,6 +189,10 @@ fn make_call(edit process: Process, thread: ThreadId, call: Call, label: Str) ->
     :close(number) => process.descriptors.close(number)
     :set_action(number, action) => process.signals.set_action(number + 1, action)
     :set_pending(mask) => process.signals.pending = mask
+    :ask_to_open(number, descriptor) =>
+      return :gave_back(process.open_descriptor(thread, number, descriptor))
+    :ask_to_close(number) => return :gave_back(process.close_descriptor(thread, number))
+    :ask_for_action(number, action) => process.set_action(thread, number + 1, action)
   }
 
   :done
@@ -193,7 +208,7 @@ fn compare(steps: [(Id, Call)]) {
     }
 
     expect outcome == model.apply(id, call, label)
-    expect outcome is :done | :begun(_) | :replaced(_, _, _, _) or process == before
+    expect outcome is not :refused(_) | :not_finished or process == before
     model.expect_same_as(process)
   }
 }
@@ -222,6 +237,9 @@ test "a loser, the winner and the new id agree with the model during a replaceme
     :failing_exec,
     :failing_exec_at,
     :finish,
+    :ask_to_open(0, Descriptor { file: 9, close_on_exec: true }),
+    :ask_to_close(0),
+    :ask_for_action(0, :handler(0x1001)),
   )
   steps.insert(each(1..5), (each(loser, winner, 4), call))
   compare(steps)

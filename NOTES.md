@@ -16,8 +16,8 @@ None.
    it's finished, it touches nothing that the old threads use.
 9. A good request from a live thread is accepted, unless a replacement is under way.
 10. No segment lies under the stack, and AT_ENTRY is where the program starts.
-11. The memory that a call takes depends on the limit on arguments and on the largest file, however
-    many scripts it follows.
+11. The room for arguments and the largest file bound a call's memory, however many scripts it
+    follows and however many arguments I pass. My path is copied besides, whatever its length.
 12. Once a replacement has finished, no call that names a thread of the old program changes
     anything.
 13. Whatever the limits are, and whichever file `open` fails on, I get the new program, or a refusal

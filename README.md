@@ -239,7 +239,8 @@ proved.stet has the claims that are about several calls.
 - That bad limits and a path that can't be read are refused before any file is opened, and that none
   is opened after `open` fails.
 - An `open` that has effects, and a file system that makes up endless scripts.
-- That a call's memory depends on the limit and the largest file, however many scripts it follows.
+- That the room for arguments and the largest file bound a call's memory, apart from its path,
+  however many scripts it follows and however many strings you pass.
 - That a call by address copies each string once and takes memory only for what's within the limit,
   and that writes and exit words take memory for just the pages that they touch.
 - That the rest of `finish_exec` and `switch_to` doesn't allocate after the point of no return.

@@ -260,6 +260,36 @@ pub fn limits_from(argument_bytes: Int, stack_bytes: Int) -> [Limits; 3] {
   [Limits { argument_bytes, stack_bytes }, Limits { argument_bytes }, Limits { stack_bytes }]
 }
 
+// Passes on the numbers that a running program chooses, unchecked, to each call that takes one. A
+// parameter with a narrower type would panic here, in the caller. `exec_at_among` has the last
+// call.
+pub fn pass_on_unchecked(
+  edit process: Process,
+  caller: ThreadId,
+  number: Int,
+  address: u64,
+  descriptor: Descriptor,
+  bytes: [u8],
+) {
+  claim never panics except [out_of_ids]
+
+  process.open_descriptor(caller, number, descriptor) catch _ {}
+  process.close_descriptor(caller, number) catch _ {}
+  process.set_action(caller, number, :handler(Int(address))) catch _ {}
+  _ = process.descriptors.get(number)
+  _ = process.signals.action(number)
+
+  at = Int(address)
+  thread = Thread { instruction_pointer: at, stack_pointer: at, signal_stack: at }
+  process.set_thread(caller, thread) catch _ {}
+  _ = process.spawn(caller, thread) catch _ { caller }
+  process.write(caller, address, bytes) catch _ {}
+  process.set_exit_word(caller, address) catch _ {}
+  _ = process.program.byte_at(at)
+  _ = process.program.stack.byte_at(at)
+  _ = process.program.executable.byte_at(at)
+}
+
 // What a new program finds when it follows the pointers on its stack. The claims are in none of the
 // terms that `is_loaded_from` is made of, so they'd fail if one of those let a string be lost.
 pub proof fn strings_are_found(

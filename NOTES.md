@@ -30,6 +30,7 @@ None.
 16. Once a thread has gone, the word that it last named has been cleared.
 17. A thread's going changes no other byte, and naming a word changes none.
 18. A thread that has gone can change no action or descriptor.
+19. No address, signal or descriptor that a running program chooses can stop my kernel.
 
 ## Other rules
 - The new program's thread gets the next unused id. A refused call uses up none, and no id is used
@@ -65,6 +66,8 @@ None.
 - `must_stop` is false for a thread that has gone, even one that `exec` or `switch_to` retired.
 - A program that I hand in myself starts as it is, with any writes, and is neither refused nor
   wiped.
+- A descriptor's number has no ceiling but an `Int`'s. Closing one that isn't open is accepted, and
+  gives nothing back.
 - No signal is special, so SIGKILL can be ignored, and then stays ignored in the new program.
 
 ### Writing

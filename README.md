@@ -66,13 +66,21 @@ The kernel's own calls name no thread, and change whichever program is running, 
 what no thread asked for, such as setting up a new process. Opening or closing returns the
 descriptor that was at that number, if there was one, for you to release.
 
+The calls that name a thread take any `Int`. After `ESRCH`, a negative descriptor gives `EBADF`, and
+a signal outside 1 to 64 gives `EINVAL`. `descriptors.get`, `descriptors.close` and `signals.action`
+take any `Int` too, and find nothing for a bad one. But `descriptors.put` and `signals.set_action`
+panic on a bad number, so don't give them one that a program chose.
+
 ## Memory
 `process.write(thread, address, bytes)` writes to the stack or to writable segments. If any byte
 can't be written, it writes nothing and gives `EFAULT` with the lowest such address. Each page is
 copied when it's first written, so a huge stack costs nothing until it's used.
 
-Read memory with `process.program.byte_at(address)`, which sees the writes. A program's `stack` and
-`executable` don't: they stay as it started, and so do `stack.arguments()` and `environment()`.
+Read memory with `process.program.byte_at(address)`, which takes any `u64` or `Int`, and gives none
+if the byte can't be read. It sees the writes. A program's `stack` and `executable` don't: they stay
+as it started, and so do `stack.arguments()` and `environment()`.
+
+A thread's registers and a signal's handler may hold any `u64`, and are kept as they're given.
 
 A `Program` carries its writes. One that you hand to `Process`, `switch_to` or `begin_exec` starts
 as it is, at its entry point, and is neither refused nor wiped. That's how to restart one that you
@@ -157,9 +165,12 @@ other calls.
 
 **Descriptors and signals**
 - `open_descriptor`, `close_descriptor` and `set_action` give `ESRCH` for a thread that isn't live,
-  and change nothing.
+  or else `EBADF` for a negative descriptor and `EINVAL` for a signal outside 1 to 64. A call that's
+  refused changes nothing, and looking up such a number finds nothing.
 - Otherwise they succeed, and change just that descriptor or action. The first two return the
   descriptor that was there.
+- No descriptor, signal or handler can make those calls or a lookup panic. Nor can any address in a
+  thread's registers, or one that you give to `byte_at`.
 
 **Writing**
 - A write succeeds just when its thread is live and each byte is in the stack or a writable segment.

@@ -20,6 +20,7 @@ import ./src/signals
 import ./src/stack
 
 pub type Address = address.Address
+pub type AnyAddress = address.AnyAddress
 pub type Length = address.Length
 pub type Access = executable.Access
 pub type Defect = executable.Defect
@@ -40,6 +41,7 @@ pub type Released = process.Released
 pub type Thread = process.Thread
 pub type ThreadId = process.ThreadId
 pub type Descriptor = descriptors.Descriptor
+pub type DescriptorNumber = descriptors.DescriptorNumber
 pub type Descriptors = descriptors.Descriptors
 pub type OpenFile = descriptors.OpenFile
 pub type Action = signals.Action

@@ -1,7 +1,7 @@
 // This file is only here for its proofs, which are about several calls together.
 
 import ./src/chain { File }
-import ./src/descriptors { Descriptor }
+import ./src/descriptors { Descriptor, DescriptorNumber }
 import ./src/limits { Limits }
 import ./src/meaning
 import ./src/process { Process, Released, Thread, ThreadId, out_of_ids }
@@ -33,7 +33,7 @@ pub type Call =
   | edit_for_kernel(TableEdit)
 
 // A change to the process's descriptors or signals.
-pub type TableEdit = put(Size, Descriptor) | close(Size) | set_action(Signal, Action)
+pub type TableEdit = put(Int, Descriptor) | close(Int) | set_action(Int, Action)
 
 // Two live threads try to replace the program. The one that gets there first proceeds and the other
 // doesn't, whatever calls come between them, even if those finish the replacement.
@@ -226,9 +226,10 @@ fn perform(edit process: Process, caller: ThreadId, call: Call) -> Released? {
       :set_action(signal, action) => process.set_action(caller, signal, action)
     }
     :edit_for_kernel(change) => match change {
-      :put(number, descriptor) => process.descriptors.put(number, descriptor)
+      :put(number, descriptor) =>
+        process.descriptors.put(try DescriptorNumber.of(number), descriptor)
       :close(number) => process.descriptors.close(number)
-      :set_action(signal, action) => process.signals.set_action(signal, action)
+      :set_action(signal, action) => process.signals.set_action(try Signal.of(signal), action)
     }
   }
 
@@ -275,19 +276,19 @@ pub fn pass_on_unchecked(
 
   process.open_descriptor(caller, number, descriptor) catch _ {}
   process.close_descriptor(caller, number) catch _ {}
-  process.set_action(caller, number, :handler(Int(address))) catch _ {}
+  process.set_action(caller, number, :handler(address)) catch _ {}
+  process.descriptors.close(number)
   _ = process.descriptors.get(number)
   _ = process.signals.action(number)
 
-  at = Int(address)
-  thread = Thread { instruction_pointer: at, stack_pointer: at, signal_stack: at }
+  thread = Thread { instruction_pointer: address, stack_pointer: address, signal_stack: address }
   process.set_thread(caller, thread) catch _ {}
   _ = process.spawn(caller, thread) catch _ { caller }
   process.write(caller, address, bytes) catch _ {}
   process.set_exit_word(caller, address) catch _ {}
-  _ = process.program.byte_at(at)
-  _ = process.program.stack.byte_at(at)
-  _ = process.program.executable.byte_at(at)
+  _ = process.program.byte_at(address)
+  _ = process.program.stack.byte_at(address)
+  _ = process.program.executable.byte_at(address)
 }
 
 // What a new program finds when it follows the pointers on its stack. The claims are in none of the

@@ -44,7 +44,7 @@ fn print_process(process: Process) {
   Console.print("process {process.id} runs {process.program.path.utf8_lossy()}")
   Console.print("  threads      {process.threads.keys()}")
   Console.print("  descriptors  {process.descriptors.numbers()}")
-  Console.print("  SIGINT       {process.signals.action(interrupt)}")
+  if process.signals.action(interrupt) is some(action) { Console.print("  SIGINT       {action}") }
 }
 
 // Prints the words at the stack pointer, each with what it means.

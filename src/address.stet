@@ -9,6 +9,9 @@ pub const user_end = 1 << 47
 // An address in user memory, or the end of it.
 pub type Address = Int where 0 <= it <= user_end
 
+// An address that a caller asks about. Both an Int and a u64 fit, so neither has to be converted.
+pub type AnyAddress = i128
+
 // A number of bytes that user memory could hold.
 pub type Length = Int where 0 <= it <= user_end
 

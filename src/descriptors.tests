@@ -14,7 +14,7 @@ test "the table agrees with a plain array" (steps: List<Step>) {
         model[number] = none
       }
       :close_marked => {
-        var closed = Map<Size, OpenFile>()
+        var closed = Map<DescriptorNumber, OpenFile>()
         for number in 0..4 {
           if model[number] is some(descriptor) and descriptor.close_on_exec {
             closed[number] = descriptor.file
@@ -27,6 +27,7 @@ test "the table agrees with a plain array" (steps: List<Step>) {
     }
 
     expect [0, 1, 2, 3].map(number => descriptors.get(number)) == model
-    expect descriptors.numbers() == [Size(0), 1, 2, 3].filter(number => model[number] is not none)
+    expect descriptors.numbers()
+      == [DescriptorNumber(0), 1, 2, 3].filter(number => model[number] is not none)
   }
 }

@@ -13,7 +13,7 @@
 //   4 bytes  how many bytes it has in the file. The rest of the segment is zeros
 //   4 bytes  its access: 0 for code, 1 for read-only data, 2 for writable data
 
-import ./address { Address, Length, page_size, some_zeros, user_end }
+import ./address { Address, AnyAddress, Length, page_size, some_zeros, user_end }
 
 must only panic explicitly
 
@@ -132,7 +132,7 @@ internal fn Executable.segment_at(self, address: Int) -> Segment? {
 }
 
 // Returns the byte that a segment puts at this address, if one does.
-pub fn Executable.byte_at(self, address: Int) -> u8? {
+pub fn Executable.byte_at(self, address: AnyAddress) -> u8? {
   claim (result is not none)
     == any segment in @segments { segment.address <= address < segment.address + segment.size }
   claim every segment in @segments {
@@ -142,8 +142,8 @@ pub fn Executable.byte_at(self, address: Int) -> u8? {
     }
   }
 
-  segment = try @segment_at(address)
-  at = address - segment.address
+  segment = try @segment_at(try Address.of(address))
+  at = Int(address) - segment.address
   if at < segment.stored_size { @file.value[segment.offset + at] } else { 0 }
 }
 

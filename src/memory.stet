@@ -9,13 +9,14 @@ type Page = List<u8> where it.size == page_size
 const exit_word_size = 4
 
 // Returns the byte that the program would read at this address, or none if it would fault.
-pub fn Program.byte_at(self, address: Int) -> u8? {
+pub fn Program.byte_at(self, address: AnyAddress) -> u8? {
   claim (result is none) == (@first_byte_at(address) is none)
   claim if @is_unwritten() { result == @first_byte_at(address) }
 
-  original = try (@stack.byte_at(address) else @executable.byte_at(address))
-  page = @written.get(address / page_size) else return original
-  page[address % page_size]
+  at = try Address.of(address)
+  original = try (@stack.byte_at(at) else @executable.byte_at(at))
+  page = @written.get(at / page_size) else return original
+  page[at % page_size]
 }
 
 // Returns some of the bytes that start at this address, without a copy, or none if it would fault.

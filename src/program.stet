@@ -3,7 +3,7 @@
 
 part memory
 
-import ./address { Address, page_size, user_end }
+import ./address { Address, AnyAddress, page_size, user_end }
 import ./chain { File }
 import ./executable { Executable }
 import ./limits { Limits }

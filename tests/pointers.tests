@@ -7,8 +7,7 @@ import ./helpers { open, pointers }
 const top = 1 << 47
 
 fn plain_byte(memory: Program, address: u64) -> u8 fails Refusal {
-  if Int.of(address) is some(at) and memory.byte_at(at) is some(byte) { return byte }
-  fail :fault(address)
+  memory.byte_at(address) else fail :fault(address)
 }
 
 fn plain_pointer(memory: Program, address: u64) -> u64 fails Refusal {

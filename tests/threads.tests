@@ -1,5 +1,5 @@
-import execve { Process, Thread, ThreadId, first_thread }
-import ./helpers { busy_process, load, worker }
+import execve { Process, Request, Thread, ThreadId, first_thread }
+import ./helpers { busy_process, load, open, worker }
 
 test "a new process has one thread, at its program's entry point" {
   process = Process(1, load("/init"))
@@ -26,4 +26,32 @@ test "until it exits, a thread's registers are recorded, even while a replacemen
   thread = ThreadId(each(1, 2))
   process.set_thread(thread, worker(9))
   expect process.threads.get(thread) == worker(9) and process.threads.get(ThreadId(3)) == worker(3)
+}
+
+// Returns those of the ids from -1 to 5 that must stop.
+fn told_to_stop(process: Process) -> List<Int> {
+  [-1, 0, 1, 2, 3, 4, 5].filter(id => process.must_stop(ThreadId(id)))
+}
+
+test "a thread that has exited, or that the whole call retired, must stop" {
+  var process = Process(1, load("/old"))
+  for number in [u8(2), 3] { _ = process.spawn(first_thread, worker(number)) }
+  process.exit_thread(ThreadId(3))
+  after_exit = told_to_stop(process)
+
+  request = Request { path: "/new", arguments: [] }
+  expect process.exec(first_thread, request, open).new_thread == ThreadId(4)
+  expect told_to_stop(process) == [1, 2, 3] and after_exit == [3]
+  expect process.exit_thread(ThreadId(2)) fails :no_such_thread
+}
+
+test "the winner's old id must stop once it's finished, and the promised id never must" {
+  var process = Process(1, load("/old"))
+  sibling = process.spawn(first_thread, worker(2))
+  expect process.begin_exec(first_thread, load("/new")) == ThreadId(3)
+  expect told_to_stop(process) == [2]
+
+  process.exit_thread(sibling)
+  expect process.finish_exec() is not none
+  expect told_to_stop(process) == [1, 2]
 }

@@ -160,6 +160,24 @@ pub fn call_late(
   (attempt(edit process, late.0, late.1), before)
 }
 
+// Any threads make any calls. Returns whether this id named a live thread at any point.
+pub fn watch_thread(edit process: Process, id: ThreadId, calls: [(ThreadId, Call)]) -> Bool {
+  require not process.must_stop(id)  // That's so of every id in a new process.
+
+  // However a thread went, it's told to stop, and an id that no thread has had isn't.
+  claim process.threads.has(id) or process.must_stop(id) == result
+
+  var has_lived = process.threads.has(id)
+  for (caller, call) in calls {
+    invariant if process.threads.has(id) { has_lived } else { process.must_stop(id) == has_lived }
+
+    _ = attempt(edit process, caller, call)
+    if process.threads.has(id) { has_lived = true }
+  }
+
+  has_lived
+}
+
 // A thread names a word, and then any threads make any calls, up to the one by which it goes.
 // Returns the address that it last named and the memory that it left, or none if it's still live.
 pub fn name_and_go(

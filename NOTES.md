@@ -29,7 +29,7 @@ None.
     a file, code, read-only data or the next program, unless I hand in the written one myself.
 16. Once a thread has gone, the word that it last named has been cleared.
 17. A thread's going changes no other byte, and naming a word changes none.
-18. A thread that has gone can change no action or descriptor.
+18. A thread that has gone can change no action or descriptor, and is always told to stop.
 19. No address, signal or descriptor that a running program chooses can stop my kernel.
 
 ## Other rules
@@ -63,7 +63,6 @@ None.
   are opened. That counts as a broken chain.
 - Paths go to the caller's `open` as they're written. A chain is a loop when a path comes up twice.
 - The last thread may exit. The process then refuses every call that names a thread.
-- `must_stop` is false for a thread that has gone, even one that `exec` or `switch_to` retired.
 - A program that I hand in myself starts as it is, with any writes, and is neither refused nor
   wiped.
 - A descriptor's number has no ceiling but an `Int`'s. Closing one that isn't open is accepted, and

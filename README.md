@@ -127,12 +127,16 @@ as demo/race.stet does on several cores. None waits for a thread. `Program.load`
 |-|-|-|
 | `Program.load(request, open)` | Checks the files and the arguments, and builds the new memory | A bad file, or bad arguments |
 | `process.begin_exec(thread, program)` | **Passes the point of no return**, and returns the id that the new program's thread will have | Another thread got there first |
-| `process.exit_thread(sibling)` | Retires a sibling and clears its exit word. The sibling calls it once it sees `must_stop` | Nothing |
+| `process.exit_thread(sibling)` | Retires a sibling and clears its exit word. The sibling calls it once it sees `must_stop` | Nothing, unless it has gone already |
 | `process.finish_exec()` | Clears the winner's exit word, swaps the program, closes descriptors and resets handlers. It returns none until the last sibling has gone | Nothing |
 
 Call `finish_exec` after `begin_exec` and after every exit, since nothing else completes the
 replacement. Until it's finished, the winner works under its old id, and the new id names no thread.
 After that, a call that names any old thread gets `ESRCH`.
+
+`process.must_stop(thread)` is true for a sibling that a replacement is waiting for, and for every
+thread that has gone, however it went, even a winner's old id. One that has gone has nothing left to
+do but stop, and its `exit_thread` gets `ESRCH`. It's false for an id that no thread has had.
 
 Executables are in TOY, an invented format that `link` writes and src/executable.stet describes.
 The stack has the System V layout, which is drawn in src/stack.stet. The package doesn't run code,
@@ -208,6 +212,8 @@ other calls.
 - If no replacement is under way and two live threads call `begin_exec`, the first proceeds and the
   second is refused, whatever calls come between, even those that finish the replacement.
 - `begin_exec` tells every sibling to stop, and changes nothing else.
+- A thread that has gone is told to stop, however it went and whatever calls follow. An id that no
+  thread has had isn't, even one that a waiting replacement has promised.
 - `spawn`, `set_thread` and `exit_thread` change only their one thread, except that an exit clears
   its word. Any live thread can call `set_thread`, and any but the winner can exit, even while a
   replacement waits. A thread that has gone never comes back.

@@ -49,7 +49,7 @@ pub fn race(
 
   has_first_won = attempt(edit process, first.0, :begin(first.1))
   for (caller, call) in between {
-    invariant process.has_lost(second.0)
+    invariant process.must_stop(second.0)
 
     _ = attempt(edit process, caller, call)
   }
@@ -126,6 +126,7 @@ pub fn replace_in_order(edit process: Process, winner: ThreadId, program: Progra
   ids = process.threads.keys()
   for index, id in ids {
     invariant every other, _ in process.threads { other == winner or ids[index..].has(other) }
+    invariant every later in index..ids.size { process.threads.has(ids[later]) }
     invariant process.is_after_exits(old process)
 
     if process.must_stop(id) { process.exit_thread(id) }

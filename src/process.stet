@@ -40,7 +40,8 @@ pub type Process {
   exit_words: Map<ThreadId, u64> = Map(),  // These aren't in Thread, which callers overwrite.
   replacement: Replacement? = none,
 }
-  claim every id, _ in @threads { Int(id) <= @threads_started }
+  claim every id, _ in @threads { 1 <= Int(id) <= @threads_started }
+  claim @threads_started >= 1
   claim if @replacement is some(begun) {
     @threads.has(begun.winner) and Int(begun.new_thread) == @threads_started + 1
   }
@@ -352,9 +353,12 @@ pub fn Process.exit_thread(edit self, id: ThreadId) fails Refusal {
 // Returns the thread that has begun a replacement, until that's finished.
 pub fn Process.winner(self) -> ThreadId? { @replacement?.winner }
 
-// Whether a replacement is waiting for this thread to exit.
+// Whether a replacement is waiting for this thread to exit, or it has gone already. It's false for
+// an id that no thread has had.
 pub fn Process.must_stop(self, id: ThreadId) -> Bool {
-  @threads.has(id) and @winner() is some(winner) and winner != id
+  // Ids are used in order, with no gaps, and one that's only promised hasn't been counted.
+  if not @threads.has(id) { return 1 <= Int(id) <= @threads_started }
+  @winner() is some(winner) and winner != id
 }
 
 fn Process.check_caller(self, caller: ThreadId) fails Refusal {
@@ -373,9 +377,11 @@ pub fn Process.begin_exec(edit self, caller: ThreadId, take program: Program) ->
   claim if succeeds { @is_next_id(result) and not @threads.has(result) }
   claim identical(self, Process { ..old self, replacement: @replacement })
 
-  // Every sibling is told to stop, and the winner isn't.
+  // Every sibling is told to stop, and the winner isn't. No other id's answer changes.
   claim if succeeds {
-    every id: ThreadId { @must_stop(id) == (@threads.has(id) and id != caller) }
+    every id: ThreadId {
+      @must_stop(id) == if @threads.has(id) { id != caller } else { (old self).must_stop(id) }
+    }
   }
 
   claim never panics except [out_of_ids]
@@ -424,6 +430,7 @@ fn Process.install(
   take threads: Map<ThreadId, Thread>,
 ) -> Released {
   proved require @replacement is none and threads.size == 1 and threads.has(new_thread)
+  proved require @is_next_id(new_thread)
   claim never allocates
 
   was = @threads.get(winner) else panic("the winner can't exit")
@@ -644,10 +651,7 @@ pub spec fn Process.is_switching_to(self, winner: ThreadId, program: Program) ->
   @replacement is some(begun) and begun.winner == winner and identical(begun.program, program)
 }
 
-// Whether a thread has been told to stop, or has gone for good.
-pub spec fn Process.has_lost(self, id: ThreadId) -> Bool { @must_stop(id) or @has_gone(id) }
-
-// Whether an id has been used, and names no thread now.
+// Whether an id names no thread, and never will.
 pub spec fn Process.has_gone(self, id: ThreadId) -> Bool {
   not @threads.has(id) and Int(id) <= @threads_started
 }

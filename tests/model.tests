@@ -48,6 +48,7 @@ type Outcome =
 // This starts as `busy_process` does. A program is known by its label, which is its last argument.
 data Model {
   threads: Map<Int, Thread> = Map.of_pairs([(1, worker(1)), (2, worker(2)), (3, worker(3))]),
+  gone: Set<Int> = Set(),
   last_id: Int = 3,
   program: Text = "old",
   lowest_bytes: [u8; 8] = [0; 8],  // These are at the stack's floor, where writes and words go.
@@ -112,6 +113,7 @@ fn Model.apply(edit self, id: Id, call: Call, label: Str) -> Outcome {
 
 fn Model.retire(edit self, id: Int) {
   @threads.swap_remove(id)
+  @gone.add(id)
   if @words.swap_remove(id) is some(offset) {
     for at in offset..offset + 4 { @lowest_bytes[at] = 0 }
   }
@@ -145,9 +147,9 @@ fn Model.expect_same_as(self, process: Process) {
   expect lowest_bytes_of(process.program) == @lowest_bytes
   expect process.threads == Map.of(@threads.keys(), id => (ThreadId(id), @threads[id]))
   expect process.winner().map(id => Int(id)) == @begun?.0
-  for id in 0..=@last_id + 1 {
+  for id in -1..=@last_id + 1 {
     has_lost = @begun is some((winner, _)) and id != winner
-    expect process.must_stop(ThreadId(id)) == (has_lost and @threads.has(id))
+    expect process.must_stop(ThreadId(id)) == (@gone.has(id) or (has_lost and @threads.has(id)))
     expect process.exit_word(ThreadId(id)) == @words.get(id).map(offset => u64(floor + offset))
   }
 

@@ -95,3 +95,34 @@ test refusal_of {
   "/into-loop"  => "ELOOP: the interpreters of /ping lead back to it"
   "/sh\0"       => "EINVAL: a string has a zero byte, which would cut it short"
 }
+
+test "a carriage return after an interpreter's path is held by the refusal, and shown as hex" {
+  files = files_with([("/dos", "#!/new\r\n")])
+  _ = follow_in(files, "/dos") catch refusal {
+    expect refusal == :not_found(copy "/new\r".bytes)
+    expect "{refusal.errno()}: {refusal}" == `ENOENT: there's no file at /new\x0d`
+    return
+  }
+
+  panic("there's no such interpreter")
+}
+
+test "a path can't forge a line, or an escape sequence" {
+  missing = concat(["/a b\n\\", [u8(0xff)]])
+  broken = concat(["/", [u8(0x1b)], "c"])
+  (path, message) = each(
+    (missing, `there's no file at /a b\x0a\x5c\xff`),
+    (broken, `/\x1bc can't be opened: there was an input or output error`),
+  )
+
+  _ = follow(path, 100, name => if name == broken {
+    fail OpenError.io
+  } else {
+    none
+  }) catch refusal {
+    expect "{refusal}" == message
+    return
+  }
+
+  panic("neither path can be opened")
+}

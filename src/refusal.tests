@@ -21,3 +21,38 @@ test "an error from `open` names the path" {
   expect described(:cannot_open(copy "/new".bytes, :io))
     == "EIO: /new can't be opened: there was an input or output error"
 }
+
+// This draws from every case, so it also covers one that's added later.
+test "every message is printable ASCII" (refusal: Refusal) {
+  expect "{refusal}".bytes.all(byte => 0x20 <= byte <= 0x7e)
+}
+
+fn messages_about(path: [u8]) -> List<Text> {
+  refusals: List<Refusal> = [
+    :not_found(path),
+    :cannot_open(path, :io),
+    :not_permitted(path),
+    :bad_format(path, :truncated),
+    :interpreter_loop(path),
+  ]
+
+  refusals.map(refusal => "{refusal}")
+}
+
+test "every message shows each byte of a path as itself, or else in hex" {
+  byte = u8(each(0..256))
+  is_plain = byte is ' '..='[' | ']'..='~'
+  digits = "0123456789abcdef".bytes
+  shown = if is_plain {
+    "{Char(byte)}"
+  } else {
+    `\x` + "{Char(digits[byte / 16])}{Char(digits[byte % 16])}"
+  }
+
+  expect messages_about([byte, '/', byte])
+    == messages_about("PATH").map(message => message.replace("PATH", "{shown}/{shown}"))
+}
+
+test "a character that takes several bytes is shown as those bytes" {
+  expect "{Refusal.not_found(copy "/é".bytes)}" == `there's no file at /\xc3\xa9`
+}

@@ -31,6 +31,7 @@ None.
 17. A thread's going changes no other byte, and naming a word changes none.
 18. A thread that has gone can change no action or descriptor, and is always told to stop.
 19. No address, signal or descriptor that a running program chooses can stop my kernel.
+20. No path can put a control character in a message.
 
 ## Other rules
 - The new program's thread gets the next unused id. A refused call uses up none, and no id is used

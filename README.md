@@ -33,7 +33,9 @@ fn main() {
 
 `exec` returns the old program and the descriptors that it closed, for you to release. It also gives
 `new_thread`, the id of the new program's thread, since the caller's id has gone with its siblings'.
-It fails with a `Refusal`, which has a message and an `errno()` such as `E2BIG`.
+It fails with a `Refusal`, which has a message and an `errno()` such as `E2BIG`. A message is safe to
+print: it shows a path's backslashes, and its bytes outside 0x20 to 0x7e, in hex, as in `/sh\x0d`.
+The refusal itself holds the path's own bytes.
 
 If `open` fails, the call is refused as `cannot_open`, with that error's `errno()` and the path that
 was being opened, which may be an interpreter's. An `OpenError` is `io` (EIO), `not_a_directory`
@@ -252,7 +254,7 @@ proved.stet has the claims that are about several calls.
   `open` coming back as `cannot_open`.
 - That a call by address gets the very refusal that its strings would, and builds the very same
   stack, and the order of its refusals beyond what's said above.
-- Each refusal's message and `errno()`.
+- Each refusal's message and `errno()`, and that no path can put a control character in a message.
 - That bad limits and a path that can't be read are refused before any file is opened, and that none
   is opened after `open` fails.
 - An `open` that has effects, and a file system that makes up endless scripts.

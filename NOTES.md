@@ -1,7 +1,9 @@
 # Notes
 
 ## Open questions about the spec
-None.
+- Should the call that takes strings limit its path, as the call by address does? For now it
+  doesn't, and the program or the refusal holds a copy. So a huge path takes memory that the room
+  for arguments doesn't bound, and rule 11 says so.
 
 ## Rules that must always hold
 1. If my call fails, my process is exactly as it was.
@@ -21,7 +23,8 @@ None.
 12. Once a replacement has finished, no call that names a thread of the old program changes
     anything.
 13. Whatever the limits are, and whichever file `open` fails on, I get the new program, or a refusal
-    with my process exactly as it was.
+    with my process exactly as it was. This rule and the next assume that I can hold as much as the
+    room for arguments that I give.
 14. Whatever the addresses are and whatever memory holds, a call by address answers as the call with
     those strings would, or gives EFAULT, E2BIG or ENAMETOOLONG with my process exactly as it was.
     It never crashes, hangs or takes more memory than rule 11 allows.
@@ -45,7 +48,7 @@ None.
 - Bad limits get EINVAL whatever else is wrong with the request. A negative size is bad, and so is a
   stack larger than all of user memory (2^47 bytes).
 - Room for arguments that isn't given is a quarter of the stack, but at most 6 MiB. Room that's
-  given has no ceiling.
+  given has no ceiling, since it's the kernel's choice.
 - Environment strings needn't have an `=`.
 - "One copy" means that each of the caller's strings is copied once, straight to its place on the
   new stack. Equal strings don't share bytes. The words of a `#!` line are first copied out of their
@@ -62,7 +65,8 @@ None.
   is one argument.
 - If `open` fails, the call gets that error and the path that was being opened, and no more files
   are opened. That counts as a broken chain.
-- Paths go to the caller's `open` as they're written. A chain is a loop when a path comes up twice.
+- Paths go to the caller's `open` as they're written. A chain is a loop when the same path is found
+  to be a script twice. So one that names itself runs, if it's an executable when it's reopened.
 - The last thread may exit. The process then refuses every call that names a thread.
 - A program that I hand in myself starts as it is, with any writes, and is neither refused nor
   wiped.

@@ -33,9 +33,9 @@ fn main() {
 
 `exec` returns the old program and the descriptors that it closed, for you to release. It also gives
 `new_thread`, the id of the new program's thread, since the caller's id has gone with its siblings'.
-It fails with a `Refusal`, which has a message and an `errno()` such as `E2BIG`. A message is safe to
-print: it shows a path's backslashes, and its bytes outside 0x20 to 0x7e, in hex, as in `/sh\x0d`.
-The refusal itself holds the path's own bytes.
+It fails with a `Refusal`, which has a message and an `errno()` such as `E2BIG`. A message is safe
+to print: it shows a path's backslashes, and its bytes outside 0x20 to 0x7e, in hex, as in
+`/sh\x0d`. The refusal itself holds the path's own bytes.
 
 If `open` fails, the call is refused as `cannot_open`, with that error's `errno()` and the path that
 was being opened, which may be an interpreter's. An `OpenError` is `io` (EIO), `not_a_directory`
@@ -46,7 +46,7 @@ A `Request` can also have an `environment`, and `limits`. By default the stack i
 room for arguments is a quarter of the stack, but at most 6 MiB. Any numbers make a `Limits`. The
 call gives `EINVAL`, and opens no file, unless the stack is whole pages of user memory and at least
 a page larger than the room for arguments. That room is also what bounds a call's memory and time,
-and `argument_bytes` has no ceiling, so don't give more than you could hold.
+and `argument_bytes` has no ceiling. It's your kernel's choice, so give no more than you can hold.
 
 `exec` can't borrow strings from the process that it changes. To pass those on, use `exec_at`, or
 call its two halves: `Program.load`, and then `process.switch_to(thread, program)`.

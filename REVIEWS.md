@@ -1,4 +1,5 @@
 # Reviews
+The bug and all seven gaps below have since been fixed or settled. NOTES.md has today's rules.
 
 ## 2027-01-08, at 2d1f619 (after exit words)
 **No bug found.**

@@ -124,7 +124,7 @@ test "a sibling's late handler or marked descriptor doesn't reach the new progra
   expect process == before
 }
 
-test "a thread can change actions and descriptors while a replacement waits, but not once it's gone" {
+test "a thread can change actions and descriptors while a replacement waits, but not once gone" {
   var process = Process(1, load("/old"))
   process.open_descriptor(first_thread, 1, Descriptor { file: 7 })
   sibling = process.spawn(first_thread, worker(2))

@@ -308,6 +308,7 @@ pub fn pass_on_unchecked(
   _ = process.program.byte_at(address)
   _ = process.program.stack.byte_at(address)
   _ = process.program.executable.byte_at(address)
+  _ = process.program.executable.segments.any(segment => segment.has(address))
 }
 
 // What a new program finds when it follows the pointers on its stack. The claims are in none of the

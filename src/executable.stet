@@ -39,7 +39,7 @@ pub data Segment { address: Address, size: Length, access: Access, offset: u32, 
 
 pub fn Segment.end(self) -> Int { @address + @size }
 
-pub fn Segment.has(self, address: Int) -> Bool { @address <= address < @end() }
+pub fn Segment.has(self, address: AnyAddress) -> Bool { @address <= address < @end() }
 
 // A file that has passed every check. Like a mapping, it shares the file's bytes.
 pub type Executable {

@@ -48,6 +48,9 @@ call gives `EINVAL`, and opens no file, unless the stack is whole pages of user 
 a page larger than the room for arguments. That room is also what bounds a call's memory and time,
 and `argument_bytes` has no ceiling. It's your kernel's choice, so give no more than you can hold.
 
+`exec` puts no limit on its path, and copies it, since that path comes from your kernel. A running
+program's path is limited by `exec_at`.
+
 `exec` can't borrow strings from the process that it changes. To pass those on, use `exec_at`, or
 call its two halves: `Program.load`, and then `process.switch_to(thread, program)`.
 

@@ -1,7 +1,5 @@
-import execve {
-  Descriptor, File, Limits, OpenError, Process, Program, Request, Thread, ThreadId, first_thread,
-}
-import ./helpers { busy_process, load, open, worker }
+import execve { Descriptor, Limits, OpenError, Program, Request, Thread, ThreadId, first_thread }
+import ./helpers { busy_process, load, old_process, open, top, worker }
 
 test "a replacement keeps what a Unix process keeps, and drops the rest" {
   var process = busy_process()
@@ -12,7 +10,7 @@ test "a replacement keeps what a Unix process keeps, and drops the rest" {
 
   survivor = Thread {
     instruction_pointer: 0x2000,
-    stack_pointer: (1 << 47) - 144,
+    stack_pointer: top - 144,
     signal_stack: none,
     blocked: worker(number).blocked,
     pending: worker(number).pending,
@@ -63,15 +61,15 @@ test refused {
   1, "/script", "a".repeat(69), ""         => "E2BIG"
 }
 
-// Runs /script, whose interpreter is /new, and returns the refusal and the paths that were opened.
+// Runs /to-new, whose interpreter is /new, and returns the refusal and the paths that were opened.
 fn with_error_on(broken: Str, error: OpenError) -> (Text, Text) {
-  var process = Process(1, load("/old")), opened = List<Text>()
+  var process = old_process(), opened = List<Text>()
   _ = process.spawn(first_thread, worker(2))
   before = process
-  process.exec(first_thread, Request { path: "/script", arguments: [] }, path => {
+  process.exec(first_thread, Request { path: "/to-new", arguments: [] }, path => {
     opened.push(path.utf8_lossy())
     if path == broken.bytes { fail error }
-    if path == "/script".bytes { File(copy "#!/new\n".bytes) } else { open(path) }
+    open(path)
   }) catch refusal {
     expect process == before and refusal == :cannot_open(copy broken.bytes, error)
     return ("{refusal.errno()}", opened.join(" "))
@@ -81,15 +79,15 @@ fn with_error_on(broken: Str, error: OpenError) -> (Text, Text) {
 }
 
 test with_error_on {
-  "/new", :io                 => ("EIO", "/script /new")
-  "/script", :not_a_directory => ("ENOTDIR", "/script")
-  "/new", :name_too_long      => ("ENAMETOOLONG", "/script /new")
-  "/script", :access_denied   => ("EACCES", "/script")
-  "/new", :too_many_links     => ("ELOOP", "/script /new")
-  "/new", :too_many_files     => ("ENFILE", "/script /new")
-  "/new", :out_of_memory      => ("ENOMEM", "/script /new")
-  "/new", :being_written      => ("ETXTBSY", "/script /new")
-  "/other", :io               => ("accepted", "/script /new")
+  "/new", :io                 => ("EIO", "/to-new /new")
+  "/to-new", :not_a_directory => ("ENOTDIR", "/to-new")
+  "/new", :name_too_long      => ("ENAMETOOLONG", "/to-new /new")
+  "/to-new", :access_denied   => ("EACCES", "/to-new")
+  "/new", :too_many_links     => ("ELOOP", "/to-new /new")
+  "/new", :too_many_files     => ("ENFILE", "/to-new /new")
+  "/new", :out_of_memory      => ("ENOMEM", "/to-new /new")
+  "/new", :being_written      => ("ETXTBSY", "/to-new /new")
+  "/other", :io               => ("accepted", "/to-new /new")
 }
 
 test "the old program, its descriptors and its signals stay until its last thread has exited" {

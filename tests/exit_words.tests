@@ -2,15 +2,14 @@
 
 import cores
 import execve { Addresses, Process, Program, Released, Request, ThreadId, first_thread }
-import ./helpers { load, open, pointers, worker }
+import ./helpers { load, old_process, open, pointers, stack_floor, top, worker }
 
-const top = 1 << 47
 const second = ThreadId(2)
 const third = ThreadId(3)
 
 // Thread 1 runs /old, has written 32 bytes of 0xff at 0x3000, and has spawned threads 2 and 3.
 fn three_threads() -> Process {
-  var process = Process(1, load("/old"))
+  var process = old_process()
   process.write(first_thread, 0x3000, [u8(0xff); 32])
   _ = process.spawn(first_thread, worker(2))
   _ = process.spawn(first_thread, worker(3))
@@ -53,7 +52,7 @@ test "a word that can't be written is refused, and the thread keeps the one that
     (u64.max_value(), u64.max_value()),
     (1, 1),
     (0x1000, 0x1000),
-    (top - (8 << 20) - 1, top - (8 << 20) - 1),
+    (stack_floor - 1, stack_floor - 1),
     (top - 3, top),
     (top, top),
     (1 << 63, 1 << 63),
@@ -123,7 +122,7 @@ test "a shared word is cleared each time that one of its threads goes, and can b
 }
 
 test "the last thread's word is cleared, even across two pages" {
-  var process = Process(1, load("/old"))
+  var process = old_process()
   process.set_exit_word(first_thread, top - 8194)
   process.write(first_thread, top - 8195, "abcdef")
   process.exit_thread(first_thread)

@@ -4,13 +4,13 @@ import cores
 import execve {
   Descriptor, Process, Program, Refusal, Request, Signals, Thread, ThreadId, first_thread,
 }
-import ./helpers { load, open, worker }
+import ./helpers { load, old_process, open, worker }
 
 const marked = Descriptor { file: 8, close_on_exec: true }
 
 // Thread 1 runs /old, spawns thread 2, and begins replacing the program with /new.
 fn waiting_process() -> Process {
-  var process = Process(1, load("/old"))
+  var process = old_process()
   _ = process.spawn(first_thread, worker(2))
   expect process.begin_exec(first_thread, load("/new")) == ThreadId(3)
   expect process.finish_exec() is none
@@ -44,7 +44,7 @@ test "until the replacement is finished, the winner has its old id and the new o
 }
 
 test "each replacement takes the next id, and a refused one takes none" {
-  var process = Process(1, load("/old"))
+  var process = old_process()
   missing = Request { path: "/missing", arguments: [] }
   expect process.exec(first_thread, missing, open) fails :not_found(_)
   expect process.exec(first_thread, Request { ..missing, path: "/new" }, open).new_thread
@@ -113,7 +113,7 @@ test "in any order, saving the winner's registers as a sibling finishes leaves t
 }
 
 test "a sibling's late handler or marked descriptor doesn't reach the new program" {
-  var process = Process(1, load("/old"))
+  var process = old_process()
   _ = process.spawn(first_thread, worker(2))
   process.exec(first_thread, Request { path: "/new", arguments: [] }, open)
 
@@ -125,7 +125,7 @@ test "a sibling's late handler or marked descriptor doesn't reach the new progra
 }
 
 test "a thread can change actions and descriptors while a replacement waits, but not once gone" {
-  var process = Process(1, load("/old"))
+  var process = old_process()
   process.open_descriptor(first_thread, 1, Descriptor { file: 7 })
   sibling = process.spawn(first_thread, worker(2))
   process.begin_exec(first_thread, load("/new"))
@@ -146,7 +146,7 @@ test "a thread can change actions and descriptors while a replacement waits, but
 
 test "in any order, a sibling's marked descriptor is refused or handed back, and no handler stays" {
   simulate(only: [], () => {
-    var process = Process(1, load("/old"))
+    var process = old_process()
     sibling = process.spawn(first_thread, worker(2))
     with Shared = Kernel { process } {
       // Each counts the marked descriptors that it opened, or was handed back.

@@ -1,5 +1,5 @@
 import execve { Access, File, Limits, Program, Request, Section }
-import ./helpers { executable_at, load, open }
+import ./helpers { executable_at, load, open, stack_floor, top }
 
 test "a program's code and strings are in its memory" {
   request = Request { path: "/sh", arguments: ["sh", "", "-c"], environment: ["A=1", "B=2"] }
@@ -8,7 +8,7 @@ test "a program's code and strings are in its memory" {
   expect program.byte_at(0x2000) == 's' and program.byte_at(program.stack.pointer()) == 3
   expect program.stack.arguments() == request.arguments
   expect program.stack.environment() == request.environment
-  expect program.byte_at(each(Int.min_value(), 0, 0x2002, 1 << 47, Int.max_value())) is none
+  expect program.byte_at(each(Int.min_value(), 0, 0x2002, top, Int.max_value())) is none
 }
 
 test "no argument is made up for a program that's given none" {
@@ -59,18 +59,23 @@ test "a segment may touch the stack, but not overlap it" {
 }
 
 test "any segment under the stack is refused, wherever it is in the file" {
-  floor = (1 << 47) - (8 << 20)
   var sections = List.filled_by(each(1..4), i => {
     Section { address: 0x1000 * (i + 1), access: :code, contents: "low" }
   })
 
   // It's the zeros that reach the stack, and not the bytes in the file.
   zeros = each(4095, 4096)
-  sections.push(Section { address: floor - 4096, access: each(Access.all), contents: "x", zeros })
+  sections.push(Section {
+    address: stack_floor - 4096,
+    access: each(Access.all),
+    contents: "x",
+    zeros,
+  })
+
   file = File(execve.link(0x1000, sections))
   request = Request { path: "/a", arguments: [] }
   if zeros == 4095 {
-    expect Program.load(request, _ => file).byte_at(floor - 4096) == 'x'
+    expect Program.load(request, _ => file).byte_at(stack_floor - 4096) == 'x'
   } else {
     expect Program.load(request, _ => file) fails :no_room_for_stack
   }

@@ -1,9 +1,9 @@
 import execve { Process, Request, Thread, ThreadId, first_thread }
-import ./helpers { busy_process, load, open, worker }
+import ./helpers { busy_process, load, old_process, open, top, worker }
 
 test "a new process has one thread, at its program's entry point" {
   process = Process(1, load("/init"))
-  start = Thread { instruction_pointer: 0x1000, stack_pointer: (1 << 47) - 80 }
+  start = Thread { instruction_pointer: 0x1000, stack_pointer: top - 80 }
   expect process.threads == Map.of_pairs([(first_thread, start)])
 }
 
@@ -34,7 +34,7 @@ fn told_to_stop(process: Process) -> List<Int> {
 }
 
 test "a thread that has exited, or that the whole call retired, must stop" {
-  var process = Process(1, load("/old"))
+  var process = old_process()
   for number in [u8(2), 3] { _ = process.spawn(first_thread, worker(number)) }
   process.exit_thread(ThreadId(3))
   after_exit = told_to_stop(process)
@@ -46,7 +46,7 @@ test "a thread that has exited, or that the whole call retired, must stop" {
 }
 
 test "the winner's old id must stop once it's finished, and the promised id never must" {
-  var process = Process(1, load("/old"))
+  var process = old_process()
   sibling = process.spawn(first_thread, worker(2))
   expect process.begin_exec(first_thread, load("/new")) == ThreadId(3)
   expect told_to_stop(process) == [2]

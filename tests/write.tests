@@ -1,17 +1,15 @@
-import execve { Access, File, Limits, Process, Program, Request, Section, ThreadId, first_thread }
+import execve { Access, File, Limits, Process, Program, Request, Section, first_thread }
 import sim
-import ./helpers { load, open, worker }
-
-const top = 1 << 47
+import ./helpers { load, old_process, open, stack_floor, top, worker }
 
 test "a write that can't be made whole writes nothing, and names the lowest bad address" {
-  var process = Process(1, load("/old"))
+  var process = old_process()
   (address, at_fault) = each(
     (u64(0x3ffe), u64(0x4000)),
     (0x2ffe, 0x2ffe),
     (0x1000, 0x1000),
     (0, 0),
-    (top - (8 << 20) - 1, top - (8 << 20) - 1),
+    (stack_floor - 1, stack_floor - 1),
     (top - 3, top),
     (top, top),
     (1 << 63, 1 << 63),
@@ -21,7 +19,7 @@ test "a write that can't be made whole writes nothing, and names the lowest bad 
   expect process.write(first_thread, address, [1, 2, 3, 4]) fails :fault(at_fault)
   expect process.program.byte_at(0x3ffe) == 0 and process.program.byte_at(0x3000) == 0
   expect process.write(first_thread, address, []) succeeds
-  expect process == Process(1, load("/old"))
+  expect process == old_process()
 }
 
 test "a write reaches neither another process that runs the file, nor the next program" {
@@ -37,7 +35,7 @@ test "a write reaches neither another process that runs the file, nor the next p
 }
 
 test "while a replacement waits, live threads write to the old program" {
-  var process = Process(1, load("/old"))
+  var process = old_process()
   sibling = process.spawn(first_thread, worker(2))
   new_thread = process.begin_exec(first_thread, load("/old"))
   process.write(first_thread, 0x3000, "a")
@@ -51,7 +49,7 @@ test "while a replacement waits, live threads write to the old program" {
 }
 
 test "a program that's handed in starts as it is, with its writes" {
-  var process = Process(1, load("/old"))
+  var process = old_process()
   process.write(first_thread, 0x3000, [7])
   released = process.exec(first_thread, Request { path: "/new", arguments: [] }, open)
   match each("new", "switch_to", "begin_exec") {
@@ -68,7 +66,7 @@ test "a program that's handed in starts as it is, with its writes" {
 }
 
 test "a thread that has gone is told that, whatever it writes" {
-  var process = Process(1, load("/old"))
+  var process = old_process()
   process.exit_thread(first_thread)
   before = process
   expect process.write(first_thread, each(u64(0), 0x3000), each("", "a")) fails :no_such_thread

@@ -1,5 +1,5 @@
-import execve { Access, File, Limits, Program, Request, Section }
-import ./helpers { executable_at, load, open, stack_floor, top }
+import execve { Access, File, Limits, Program, Request, Section, first_thread }
+import ./helpers { executable_at, load, old_process, open, stack_floor, top }
 
 test "a program's code and strings are in its memory" {
   request = Request { path: "/sh", arguments: ["sh", "", "-c"], environment: ["A=1", "B=2"] }
@@ -37,15 +37,29 @@ test "any bytes arrive in order, directly or through scripts" (given: List<List<
   }
 }
 
-test "the limit counts what a header adds, and not the argument that it replaces" {
-  // "/sh", "-e", "/script" and "x" have 13 bytes, and each counts 9 more.
-  name = "n".repeat(each(0, 100))
-  request = Request { path: "/script", arguments: [name.bytes, "x"] }
-  expect Program.load(Request { ..request, limits: Limits { argument_bytes: 49 } }, open) succeeds
-  expect Program.load(
-    Request { ..request, limits: Limits { argument_bytes: 48 } },
-    open,
-  ) fails :too_large(48)
+test "a script's arguments may fill the room exactly, and the one that it replaces isn't counted" {
+  // Each string that arrives counts as its size plus 9.
+  (path, argument, arrived, room) =
+    each(("/script", "x", "/sh -e /script x", 49), ("/to-new", "ab", "/new /to-new ab", 40))
+
+  name = each("", "x", "n".repeat(100))
+  arguments: List<[u8]> = [name.bytes, argument.bytes]
+  exact = Request { path, arguments, limits: Limits { argument_bytes: room } }
+  tight = Request { ..exact, limits: Limits { argument_bytes: room - 1 } }
+  var process = old_process()
+  expect Program.load(tight, open) fails :too_large(room - 1)
+  expect process.exec(first_thread, tight, open) fails :too_large(room - 1)
+
+  process.exec(first_thread, exact, open)
+  expect process.program == Program.load(exact, open)
+  expect process.program.stack.arguments().join(" ") == arrived.bytes
+}
+
+test "too many arguments come after a broken chain, and before a zero byte" {
+  arguments = List.filled(1000, "\0".bytes)
+  request = Request { path: "/script", arguments, limits: Limits { argument_bytes: 100 } }
+  expect Program.load(request, open) fails :too_large(100)
+  expect Program.load(Request { ..request, path: "/orphan" }, open) fails :not_found(_)
 }
 
 fn load_below_stack(stack_bytes: Int) -> Program {

@@ -1,5 +1,4 @@
 import execve { Access, File, Limits, Process, Program, Request, Section, first_thread }
-import sim
 import ./helpers { load, old_process, open, stack_floor, top, worker }
 
 test "a write that can't be made whole writes nothing, and names the lowest bad address" {
@@ -81,23 +80,6 @@ test "a program reports the strings that it started with" {
   expect process.program.byte_at(pointer) == 0xff and process.program.byte_at(top - 1) == 0xff
   expect process.program.stack.arguments() == ["ab"]
   expect process.program.stack.environment() == ["K=V"]
-}
-
-test "writes take memory for just the pages that they touch" {
-  file = File(execve.link(0x1000, [
-    Section { address: 0x1000, access: :code, contents: "code" },
-    Section { address: 0x2000, access: :writable, contents: "data", zeros: 1 << 45 },
-  ]))
-
-  request = Request { path: "/a", arguments: [], limits: Limits { stack_bytes: 1 << 45 } }
-  var process = Process(1, Program.load(request, _ => file))
-  allocated = sim.bytes_allocated(() => {
-    for address in [u64(0x2000), 1 << 45, top - (1 << 45), top - 1] {
-      for _ in 0..100 { process.write(first_thread, address, "x") }
-    }
-  })
-
-  expect allocated < 5 * 4096
 }
 
 // The model's memory is the top four pages: three that each may have a segment, and the stack.

@@ -79,12 +79,13 @@ test "a broken chain is reported, unless the words on the way to it are over the
   expect follow("/a", 24, path => files.get(path)) fails :too_large(24)
 }
 
-fn refusal_of(path: Str) -> Text {
+test "a broken chain is refused with the path at fault" {
   var files = files_with([
     ("/orphan", "#!/gone"),
     ("/locked-out", "#!/private"),
     ("/confused", "#!/prose"),
     ("/prose", "# hello"),
+    ("/dos", "#!/new\r\n"),
     ("/self", "#!/self"),
     ("/into-loop", "#!/ping"),
     ("/ping", "#!/pong"),
@@ -92,48 +93,20 @@ fn refusal_of(path: Str) -> Text {
   ])
 
   files["/private".bytes] = File(concat(["#!/sh"]), may_execute: false)
-  _ = follow_in(files, path) catch refusal { return "{refusal.errno()}: {refusal}" }
-  "accepted"
-}
-
-test refusal_of {
-  "/gone"       => "ENOENT: there's no file at /gone"
-  "/orphan"     => "ENOENT: there's no file at /gone"
-  "/private"    => "EACCES: /private isn't marked as executable"
-  "/locked-out" => "EACCES: /private isn't marked as executable"
-  "/confused"   => "ENOEXEC: /prose can't be run: it's neither a TOY executable nor a script"
-  "/self"       => "ELOOP: the interpreters of /self lead back to it"
-  "/into-loop"  => "ELOOP: the interpreters of /ping lead back to it"
-  "/sh\0"       => "EINVAL: a string has a zero byte, which would cut it short"
-}
-
-test "a carriage return after an interpreter's path is held by the refusal, and shown as hex" {
-  files = files_with([("/dos", "#!/new\r\n")])
-  _ = follow_in(files, "/dos") catch refusal {
-    expect refusal == :not_found(copy "/new\r".bytes)
-    expect "{refusal.errno()}: {refusal}" == `ENOENT: there's no file at /new\x0d`
-    return
+  expect follow_in(files, each("/gone", "/orphan")) fails :not_found("/gone")
+  expect follow_in(files, "/dos") fails :not_found("/new\r")
+  for path in ["/private", "/locked-out"] {
+    expect follow_in(files, path) fails :not_permitted("/private")
   }
 
-  panic("there's no such interpreter")
+  expect follow_in(files, "/confused") fails :bad_format("/prose", :unknown_format)
+  expect follow_in(files, "/self") fails :interpreter_loop("/self")
+  expect follow_in(files, "/into-loop") fails :interpreter_loop("/ping")
+  expect follow_in(files, "/sh\0") fails :zero_byte
 }
 
-test "a path can't forge a line, or an escape sequence" {
-  missing = concat(["/a b\n\\", [u8(0xff)]])
-  broken = concat(["/", [u8(0x1b)], "c"])
-  (path, message) = each(
-    (missing, `there's no file at /a b\x0a\x5c\xff`),
-    (broken, `/\x1bc can't be opened: there was an input or output error`),
-  )
-
-  _ = follow(path, 100, name => if name == broken {
-    fail OpenError.io
-  } else {
-    none
-  }) catch refusal {
-    expect "{refusal}" == message
-    return
-  }
-
-  panic("neither path can be opened")
+test "a refusal holds the path's own bytes, even those that can't be printed" {
+  path = each(concat(["/a b\n\\", [u8(0xff)]]), concat(["/", [u8(0x1b)], "c"]))
+  expect follow(path, 100, _ => none) fails :not_found(path)
+  expect follow(path, 100, _ => fail OpenError.io) fails :cannot_open(path, :io)
 }

@@ -1,3 +1,5 @@
+// A thread writes to its program's memory.
+
 import execve { Access, File, Limits, Process, Program, Request, Section, first_thread }
 import ./helpers { load, old_process, open, stack_floor, top, worker }
 

@@ -1,7 +1,9 @@
 // A thread names a word, which is cleared when it goes.
 
 import cores
-import execve { Addresses, Process, Program, Released, Request, ThreadId, first_thread }
+import execve {
+  Addresses, File, Process, Program, Released, Request, Section, ThreadId, first_thread,
+}
 import ./helpers { load, old_process, open, pointers, stack_floor, top, worker }
 
 const second = ThreadId(2)
@@ -127,6 +129,25 @@ test "the last thread's word is cleared, even across two pages" {
   process.write(first_thread, top - 8195, "abcdef")
   process.exit_thread(first_thread)
   for i, byte in "a\0\0\0\0f".bytes { expect process.program.byte_at(top - 8195 + i) == byte }
+}
+
+test "a word may lie across a segment and the stack, and the last thread leaves nothing to run" {
+  edge = File(execve.link(0x1000, [
+    Section { address: 0x1000, access: :code, contents: "code" },
+    Section { address: stack_floor - 4096, access: :writable, contents: "", zeros: 4096 },
+  ]))
+
+  var process = old_process()
+  request = Request { path: "/edge", arguments: [] }
+  expect process.exec(first_thread, request, _ => edge).new_thread == second
+  process.write(second, stack_floor - 3, "abcdef")
+  process.set_exit_word(second, stack_floor - 2)
+  process.exit_thread(second)
+  for i, byte in "a\0\0\0\0f".bytes { expect process.program.byte_at(stack_floor - 3 + i) == byte }
+
+  expect process.must_stop(second)
+  expect process.exec(second, Request { ..request, path: "/new" }, open) fails :no_such_thread
+  expect process.finish_exec() is none
 }
 
 type Way = exec | exec_at | switch_to | in_steps

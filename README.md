@@ -165,7 +165,7 @@ other calls.
 - The program has the executable's entry point, segments and bytes. No segment lies on page zero,
   on another segment or under the stack.
 - A plain executable gets exactly the arguments that were given. For each script, the first argument
-  is replaced by the header's words and the script's path (src/meaning.stet has the rule). The
+  is replaced by the header's words and the script's path (src/chain_spec.stet has the rule). The
   environment is never changed.
 - The stack has those strings byte for byte and in order, each with its pointer. The rest is its
   fixed words and under 16 bytes of padding. Its auxiliary vector has the page size and the real
@@ -201,7 +201,7 @@ other calls.
 - Whatever calls come between naming and going, the call by which a thread goes leaves zeros in the
   word that it last named.
 
-**By address** (src/pointed.stet says which strings the addresses stand for)
+**By address** (src/pointers_spec.stet says which strings the addresses stand for)
 - `Program.load_at` succeeds just when the path is short enough, every byte that's needed can be
   read, and the request with those strings is good. So does `exec_at`. The new program has the
   executable and the strings, as under Loading.

@@ -3,7 +3,7 @@
 import ./src/chain { File }
 import ./src/descriptors { Descriptor, DescriptorNumber }
 import ./src/limits { Limits }
-import ./src/meaning
+import ./src/chain_spec
 import ./src/process { Process, Released, Thread, ThreadId, out_of_ids }
 import ./src/program { Addresses, Program, Request }
 import ./src/refusal { OpenError }
@@ -332,13 +332,13 @@ pub proof fn strings_are_found(
     }
   }
 
-  meaning.what_lies_ahead(0, path, open)
+  chain_spec.what_lies_ahead(0, path, open)
   prove every depth: Size {
-    if depth > 0 and meaning.ends_after(depth, path, open) {
-      meaning.arguments_after(depth, path, arguments, open)
-        == meaning.words_after(depth, path, open) + [path] + arguments[min(1, arguments.size)..]
+    if depth > 0 and chain_spec.ends_after(depth, path, open) {
+      chain_spec.arguments_after(depth, path, arguments, open)
+        == chain_spec.words_after(depth, path, open) + [path] + arguments[min(1, arguments.size)..]
     }
   } by {
-    meaning.words_go_in_front(depth, path, arguments, open)
+    chain_spec.words_go_in_front(depth, path, arguments, open)
   }
 }

@@ -1,7 +1,7 @@
 // Follows a file's `#!` headers, from interpreter to interpreter, until it reaches an executable.
 
 import ./executable { Defect, Executable }
-import ./meaning
+import ./chain_spec
 import ./refusal { OpenError, Refusal }
 import ./stack
 
@@ -28,11 +28,11 @@ fn Script.room(self) -> Int {
 // Reads the first line of a script, or returns none for any other file. As on Linux, all that
 // follows the interpreter's path is one argument, even if it has spaces.
 fn parse_script(file: [u8]) -> Script? fails Defect {
-  claim fails == (meaning.is_script(file) and not meaning.has_good_header(file))
-  claim if succeeds { (result is not none) == meaning.is_script(file) }
+  claim fails == (chain_spec.is_script(file) and not chain_spec.has_good_header(file))
+  claim if succeeds { (result is not none) == chain_spec.is_script(file) }
   claim if succeeds and result is some(script) {
-    script.interpreter == meaning.interpreter_of(file)
-      and script.argument == meaning.argument_of(file)
+    script.interpreter == chain_spec.interpreter_of(file)
+      and script.argument == chain_spec.argument_of(file)
   }
 
   if not file.starts_with("#!") { return none }
@@ -55,20 +55,20 @@ pub type Chain { scripts: List<Script>, pub readonly executable: Executable }
 pub fn follow(path: [u8], argument_bytes: Size, open: fn([u8]) -> File? fails OpenError) -> Chain
     fails Refusal {
   claim if succeeds {
-    meaning.file_after(result.depth(), path, open) is some(file)
+    chain_spec.file_after(result.depth(), path, open) is some(file)
       and executable.is_toy(file)
       and result.executable.is_read_from(file)
-      and result.words() == meaning.words_after(result.depth(), path, open)
+      and result.words() == chain_spec.words_after(result.depth(), path, open)
   }
 
   // A chain that ends is followed to its end, unless its words alone are over the limit.
   claim if succeeds { not path.has(0) }
   claim every depth: Size {
-    if meaning.ends_after(depth, path, open) and not path.has(0) {
+    if chain_spec.ends_after(depth, path, open) and not path.has(0) {
       if succeeds {
         result.depth() == depth
       } else {
-        fails :too_large(_) and meaning.room_after(depth, path, open) > argument_bytes
+        fails :too_large(_) and chain_spec.room_after(depth, path, open) > argument_bytes
       }
     }
   }
@@ -88,15 +88,15 @@ pub fn follow(path: [u8], argument_bytes: Size, open: fn([u8]) -> File? fails Op
   var scripts = List<Script>(), seen = Set<List<u8>>(), room = argument_bytes
   loop {
     decreases room
-    invariant meaning.path_after(scripts.size, path, open) == last_path(scripts, path)
-    invariant meaning.words_after(scripts.size, path, open) == words_of(scripts)
-    invariant room + meaning.room_after(scripts.size, path, open) == argument_bytes
-    invariant every depth in 0..scripts.size { not meaning.ends_after(depth, path, open) }
+    invariant chain_spec.path_after(scripts.size, path, open) == last_path(scripts, path)
+    invariant chain_spec.words_after(scripts.size, path, open) == words_of(scripts)
+    invariant room + chain_spec.room_after(scripts.size, path, open) == argument_bytes
+    invariant every depth in 0..scripts.size { not chain_spec.ends_after(depth, path, open) }
     invariant every earlier in seen {
-      any at in 0..scripts.size { meaning.path_after(at, path, open) == earlier[..] }
+      any at in 0..scripts.size { chain_spec.path_after(at, path, open) == earlier[..] }
     }
 
-    proof meaning.what_lies_ahead(scripts.size, path, open)
+    proof chain_spec.what_lies_ahead(scripts.size, path, open)
     current = last_path(scripts, path)
     opened = open(current) catch error { fail :cannot_open(current, error) }
     file = opened else fail :not_found(current)
@@ -109,11 +109,11 @@ pub fn follow(path: [u8], argument_bytes: Size, open: fn([u8]) -> File? fails Op
       fail :bad_format(current, defect)
     }
 
-    prove not meaning.ends_after(scripts.size, path, open)
-    prove meaning.file_after(scripts.size, path, open) is some(text)
-      and meaning.interpreter_of(text) == script.interpreter
-    prove meaning.room_after(scripts.size + 1, path, open)
-      == meaning.room_after(scripts.size, path, open) + script.room()
+    prove not chain_spec.ends_after(scripts.size, path, open)
+    prove chain_spec.file_after(scripts.size, path, open) is some(text)
+      and chain_spec.interpreter_of(text) == script.interpreter
+    prove chain_spec.room_after(scripts.size + 1, path, open)
+      == chain_spec.room_after(scripts.size, path, open) + script.room()
     if not seen.add(current) { fail :interpreter_loop(current) }
     room = Size.of(room - script.room()) else fail :too_large(argument_bytes)
     scripts.push(script)

@@ -1,5 +1,6 @@
-// What a chain of scripts means, written as plainly as it can be, for the claims. None of this is
-// compiled, and it shares no code with chain.stet, which is proved to agree with it.
+// The spec of chain.stet: which file a path's `#!` headers lead to, and which arguments that file
+// gets. It's only for the claims, so it's written as plainly as it can be and is never compiled. It
+// shares no code with chain.stet, which is proved to agree with it.
 
 import ./chain { File }
 import ./executable

@@ -113,8 +113,3 @@ pub fn Process.new(id: Int, take program: Program) -> Process {
 fn at_start_of(program: Program) -> Thread {
   Thread { instruction_pointer: u64(program.entry()), stack_pointer: u64(program.stack.pointer()) }
 }
-
-fn Process.check_caller(self, caller: ThreadId) fails Refusal {
-  if not @threads.has(caller) { fail :no_such_thread }
-  if @replacement is not none { fail :replacing }
-}

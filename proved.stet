@@ -137,8 +137,9 @@ pub fn replace_in_order(edit process: Process, winner: ThreadId, program: Progra
   process.finish_exec()
 }
 
-// A call finishes a replacement, any calls follow, and then one names a thread of the old program.
-// Returns whether that was accepted, and the process just before it, or none if nothing finished.
+// A call finishes a replacement, any calls follow, and then one names a thread of the old program,
+// or an id below 1, which no thread can have. Returns whether that was accepted, and the process
+// just before it, or none if nothing finished.
 pub fn call_late(
   edit process: Process,
   finishing: (ThreadId, Call),
@@ -147,12 +148,12 @@ pub fn call_late(
 ) -> (Bool, Process)? {
   require finishing.1 is :finish | :switch_to(_) | :exec(_, _) | :exec_at(_, _)
   require late.1 is not :finish | :edit_for_kernel(_)  // These two name no thread.
-  proved require process.threads.has(late.0) or process.has_gone(late.0)
+  proved require process.threads.has(late.0) or process.has_gone(late.0) or Int(late.0) < 1
   claim if result is some((is_accepted, before)) { not is_accepted and identical(process, before) }
 
   if not attempt(edit process, finishing.0, finishing.1) { return none }
   for (caller, call) in between {
-    invariant process.has_gone(late.0)
+    invariant process.has_gone(late.0) or Int(late.0) < 1
 
     _ = attempt(edit process, caller, call)
   }

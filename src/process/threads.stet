@@ -69,6 +69,8 @@ pub fn Process.exit_thread(edit self, id: ThreadId) fails Refusal {
 // Whether a replacement is waiting for this thread to exit, or it has gone already. It's false for
 // an id that no thread has had.
 pub fn Process.must_stop(self, id: ThreadId) -> Bool {
+  claim @threads.has(id) or result == @has_gone(id)
+
   // Ids are used in order, with no gaps, and one that's only promised hasn't been counted.
   if not @threads.has(id) { return 1 <= Int(id) <= @threads_started }
   @winner() is some(winner) and winner != id

@@ -50,26 +50,15 @@ pub type Process {
     every id, _ in @threads { @exit_words.get(id) == (old @exit_words).get(id) }
   }
 
-  // The program never changes while it has several threads, except by their own writes and words.
+  // Apart from what its threads write and clear, the program only changes as they all give way to
+  // one new thread. By the next claim, only a call that finishes a replacement can do that.
   claim every pub method except [write, set_exit_word, exit_thread] {
-    @program == old @program or @threads.size == 1
+    if not identical(@program, old @program) {
+      old @threads.size > 0
+        and @threads.size == 1
+        and every id, _ in @threads { not (old @threads).has(id) }
+    }
   }
-
-  // No id names a thread both before and after a change of program.
-  claim every pub method except [write, set_exit_word, exit_thread] {
-    @program == old @program or every id, _ in @threads { not (old @threads).has(id) }
-  }
-
-  // Only a write, an exit word, or finishing a replacement, changes the program.
-  claim every pub method except [
-    write,
-    set_exit_word,
-    exit_thread,
-    finish_exec,
-    switch_to,
-    exec,
-    exec_at,
-  ] { identical(@program, old @program) }
 
   // A thread only goes by a call that claims to clear its word.
   claim every pub method except [exit_thread, finish_exec, switch_to, exec, exec_at] {

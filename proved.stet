@@ -67,7 +67,7 @@ pub fn replace_in_steps(
 ) -> (ThreadId, Bool) {
   require process.winner() is none and process.threads.has(winner)
   spec is_quiet = every (_, call) in calls { not call.edits_tables() }
-  spec never_writes = (old process).has_no_words()
+  spec never_writes = (old process).has_no_exit_words()
     and every (_, call) in calls { call is not :write(_, _) | :set_exit_word(_) }
   spec keeps_masks = every (caller, call) in calls {
     not (caller == winner and call is :set_thread(_))
@@ -100,7 +100,7 @@ pub fn replace_in_steps(
     }
 
     invariant if never_writes {
-      process.has_no_words() and identical(process.program, old process.program)
+      process.has_no_exit_words() and identical(process.program, old process.program)
     }
 
     invariant if keeps_masks { process.has_masks_of(winner, old process, winner) }
@@ -180,7 +180,7 @@ pub fn watch_thread(edit process: Process, id: ThreadId, calls: [(ThreadId, Call
   has_lived
 }
 
-// A thread names a word, and then any threads make any calls, up to the one by which it goes.
+// A thread names an exit word, and then any threads make any calls, up to the one that it goes by.
 // Returns the address that it last named and the memory that it left, or none if it's still live.
 pub fn name_and_go(
   edit process: Process,

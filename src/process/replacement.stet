@@ -99,9 +99,9 @@ fn Process.install(
 
   was = @threads.get(winner) else panic("the winner can't exit")
 
-  // The winner goes now, with any siblings that are left, so their words are cleared in the program
-  // that's handed back.
-  clear_words(edit @program, @exit_words)
+  // The winner goes now, with any siblings that are left, so their exit words are cleared in the
+  // program that's handed back.
+  clear_exit_words(edit @program, @exit_words)
   @exit_words = Map()
 
   @threads = threads

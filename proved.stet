@@ -5,7 +5,7 @@ import ./src/descriptors { Descriptor, DescriptorNumber }
 import ./src/limits { Limits }
 import ./src/chain_spec
 import ./src/process { Process, Released, Thread, ThreadId, out_of_ids }
-import ./src/program { Addresses, Program, Request }
+import ./src/program { Addresses, Program, Request, promised_exit_word_size }
 import ./src/refusal { OpenError }
 import ./src/signals { Action, Signal }
 
@@ -190,7 +190,7 @@ pub fn name_and_go(
 ) -> (u64, Program)? {
   claim if succeeds { (result is none) == process.threads.has(thread) }
   claim if succeeds and result is some((word, memory)) {
-    word == 0 or every at in word..word + 4 { memory.peek(at) == 0 }
+    word == 0 or every at in word..word + promised_exit_word_size { memory.peek(at) == 0 }
   }
 
   process.set_exit_word(thread, address)
@@ -216,7 +216,7 @@ pub fn name_and_go(
 proof fn shows_zeros(released: Released, former: Process, thread: ThreadId) {
   require released.came_from(former)
   claim if former.exit_word(thread) is some(word) {
-    every at in word..word + 4 { released.program.peek(at) == 0 }
+    every at in word..word + promised_exit_word_size { released.program.peek(at) == 0 }
   }
 }
 

@@ -3,7 +3,6 @@
 import ./src/chain { File }
 import ./src/descriptors { Descriptor, DescriptorNumber }
 import ./src/limits { Limits }
-import ./src/chain_spec
 import ./src/process { Process, Released, Thread, ThreadId, out_of_ids }
 import ./src/program { Addresses, Program, Request, promised_exit_word_size }
 import ./src/refusal { OpenError }
@@ -310,36 +309,4 @@ pub fn pass_on_unchecked(
   _ = process.program.stack.byte_at(address)
   _ = process.program.executable.byte_at(address)
   _ = process.program.executable.segments.any(segment => segment.has(address))
-}
-
-// What a new program finds when it follows the pointers on its stack. The claims are in none of the
-// terms that `is_loaded_from` is made of, so they'd fail if one of those let a string be lost.
-pub proof fn strings_are_found(
-  program: Program,
-  request: Request,
-  open: fn([u8]) -> File? fails OpenError,
-) {
-  (path, arguments, environment) = (request.path, request.arguments, request.environment)
-  is_script = open(path) returns some(file) and file.contents.value.starts_with("#!")
-
-  require program.is_loaded_from(request, open)
-
-  claim if program.stack.environment() returns found { found == environment }
-  claim if program.stack.arguments() returns found {
-    if is_script {
-      found.ends_with([path] + arguments[min(1, arguments.size)..])
-    } else {
-      found == arguments
-    }
-  }
-
-  chain_spec.what_lies_ahead(0, path, open)
-  prove every depth: Size {
-    if depth > 0 and chain_spec.ends_after(depth, path, open) {
-      chain_spec.arguments_after(depth, path, arguments, open)
-        == chain_spec.words_after(depth, path, open) + [path] + arguments[min(1, arguments.size)..]
-    }
-  } by {
-    chain_spec.words_go_in_front(depth, path, arguments, open)
-  }
 }

@@ -1,4 +1,6 @@
-// This file is only here for its proofs, which are about several calls together.
+// Callers of the package that are only here to be proved, for claims that no one function can make.
+// The first half is about sequences of calls by any threads. The second is about input that a
+// caller chooses freely, which must never crash or hang the kernel.
 
 import ./src/chain { File }
 import ./src/descriptors { Descriptor, DescriptorNumber }
@@ -28,11 +30,20 @@ pub type Call =
   | switch_to(Program)
   | exec(Request, Files)
   | exec_at(Addresses, Files)
-  | edit_for_thread(TableEdit)
-  | edit_for_kernel(TableEdit)
+  | open_descriptor(Int, Descriptor)
+  | close_descriptor(Int)
+  | set_action(Int, Action)
+  | kernel_put(Int, Descriptor)  // The kernel makes these three directly on the tables.
+  | kernel_close(Int)
+  | kernel_set_action(Int, Action)
 
-// A change to the process's descriptors or signals.
-pub type TableEdit = put(Int, Descriptor) | close(Int) | set_action(Int, Action)
+fn Call.is_by_kernel(self) -> Bool {
+  self is :kernel_put(_, _) | :kernel_close(_) | :kernel_set_action(_, _)
+}
+
+fn Call.edits_tables(self) -> Bool {
+  @is_by_kernel() or self is :open_descriptor(_, _) | :close_descriptor(_) | :set_action(_, _)
+}
 
 // Two live threads try to replace the program. The one that gets there first proceeds and the other
 // doesn't, whatever calls come between them, even if those finish the replacement.
@@ -110,8 +121,6 @@ pub fn replace_in_steps(
   (new_thread, false)
 }
 
-fn Call.edits_tables(self) -> Bool { self is :edit_for_thread(_) | :edit_for_kernel(_) }
-
 // The steps as the README gives them always finish the replacement.
 pub fn replace_in_order(edit process: Process, winner: ThreadId, program: Program) -> Released? {
   require process.winner() is none and process.threads.has(winner)
@@ -146,7 +155,7 @@ pub fn call_late(
   late: (ThreadId, Call),
 ) -> (Bool, Process)? {
   require finishing.1 is :finish | :switch_to(_) | :exec(_, _) | :exec_at(_, _)
-  require late.1 is not :finish | :edit_for_kernel(_)  // These two name no thread.
+  require late.1 is not :finish and not late.1.is_by_kernel()  // Those name no thread.
   proved require process.threads.has(late.0) or process.has_gone(late.0) or Int(late.0) < 1
   claim if result is some((is_accepted, before)) { not is_accepted and identical(process, before) }
 
@@ -239,25 +248,28 @@ fn perform(edit process: Process, caller: ThreadId, call: Call) -> Released? {
     :exec(request, files) => return process.exec(caller, request, path => files.open(path))
     :exec_at(addresses, files) =>
       return process.exec_at(caller, addresses, path => files.open(path))
-    :edit_for_thread(change) => match change {
-      :put(number, descriptor) => process.open_descriptor(caller, number, descriptor)
-      :close(number) => process.close_descriptor(caller, number)
-      :set_action(signal, action) => process.set_action(caller, signal, action)
-    }
-    :edit_for_kernel(change) => match change {
-      :put(number, descriptor) =>
-        process.descriptors.put(try DescriptorNumber.of(number), descriptor)
-      :close(number) => process.descriptors.close(number)
-      :set_action(signal, action) => process.signals.set_action(try Signal.of(signal), action)
-    }
+    :open_descriptor(number, descriptor) => process.open_descriptor(caller, number, descriptor)
+    :close_descriptor(number) => process.close_descriptor(caller, number)
+    :set_action(signal, action) => process.set_action(caller, signal, action)
+    :kernel_put(number, descriptor) =>
+      process.descriptors.put(try DescriptorNumber.of(number), descriptor)
+    :kernel_close(number) => process.descriptors.close(number)
+    :kernel_set_action(signal, action) => process.signals.set_action(try Signal.of(signal), action)
   }
 
   none
 }
 
+// The rest of this file is about input that a caller chooses freely.
+
 // The claims of a function that takes a closure are proved for the closures that it's given, so
-// this gives `exec` a file system that could hold anything.
-pub fn exec_among(edit process: Process, caller: ThreadId, request: Request, files: Files) {
+// this and the next give `exec` and `exec_at` a file system that could hold anything.
+pub fn exec_with_any_files(
+  edit process: Process,
+  caller: ThreadId,
+  request: Request,
+  files: Files,
+) {
   // No limits, damaged file, failure of `open` or loop of scripts can crash or hang the call.
   claim never panics except [out_of_ids]
   claim terminates
@@ -265,7 +277,12 @@ pub fn exec_among(edit process: Process, caller: ThreadId, request: Request, fil
   process.exec(caller, request, path => files.open(path))
 }
 
-pub fn exec_at_among(edit process: Process, caller: ThreadId, addresses: Addresses, files: Files) {
+pub fn exec_at_with_any_files(
+  edit process: Process,
+  caller: ThreadId,
+  addresses: Addresses,
+  files: Files,
+) {
   // Nor can any addresses, whatever memory holds.
   claim never panics except [out_of_ids]
   claim terminates
@@ -273,16 +290,16 @@ pub fn exec_at_among(edit process: Process, caller: ThreadId, addresses: Address
   process.exec_at(caller, addresses, path => files.open(path))
 }
 
-// `exec_among` takes any limits, and any numbers that a user chooses can be made into those.
-pub fn limits_from(argument_bytes: Int, stack_bytes: Int) -> [Limits; 3] {
+// Those two take any Limits, and this shows that any numbers can be made into one.
+pub fn limits_of_any_size(argument_bytes: Int, stack_bytes: Int) -> [Limits; 3] {
   claim never panics
 
   [Limits { argument_bytes, stack_bytes }, Limits { argument_bytes }, Limits { stack_bytes }]
 }
 
 // Passes on the numbers that a running program chooses, unchecked, to each call that takes one. A
-// parameter with a narrower type would panic here, in the caller. `exec_at_among` has the last
-// call.
+// parameter with a narrower type would panic here, in the caller. `exec_at` takes addresses too,
+// but needs a file system, so `exec_at_with_any_files` covers it.
 pub fn pass_on_unchecked(
   edit process: Process,
   caller: ThreadId,

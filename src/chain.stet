@@ -129,11 +129,10 @@ fn last_path(scripts: [Script], path: [u8]) -> [u8] {
 pub fn Chain.has_scripts(self) -> Bool { not @scripts.is_empty() }
 
 // Returns what the scripts put in place of the caller's first argument: each header's words from
-// the innermost out, and then the path. With no scripts it's empty, and that argument stays.
+// the innermost out, and then the path.
 pub fn Chain.leading_arguments(self, path: [u8]) -> List<[u8]> {
-  claim result == if @has_scripts() { @words() + [path] } else { [] }
+  claim result == @words() + [path]
 
-  if not @has_scripts() { return [] }
   var all = List<[u8]>()
   for at, script in reverse @scripts {
     invariant all + words_of(@scripts[..at]) == @words()
@@ -156,7 +155,6 @@ pub fn Chain.interpreter_arguments(
 ) -> List<[u8]> fails Refusal {
   spec meant = @words() + [path] + arguments[min(1, arguments.size)..]
 
-  proved require @has_scripts()
   claim if succeeds {
     result == meant
   } else {

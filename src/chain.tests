@@ -51,7 +51,6 @@ test "each interpreter is given the script that named it" {
 test "an executable is a chain with no scripts" {
   chain = follow_in(files_with([]), "/sh")
   expect not chain.has_scripts() and chain.executable.entry == 0x1000
-  expect chain.leading_arguments("/sh").is_empty()
 }
 
 test "a chain of a thousand scripts is followed" {

@@ -1,9 +1,16 @@
 # execve
-The kernel call that turns a running process into a different program, as a package for teaching
-kernels. It follows any chain of `#!` headers, builds the new stack, retires sibling threads, closes
-marked descriptors and resets signal handlers. You get the new process, or the old one and an error.
+This package is the kernel call that turns a running process into a different program, written for
+teaching kernels. It follows any chain of `#!` headers, builds the new stack, retires sibling
+threads, closes marked descriptors and resets signal handlers. You get the new process, or the old
+one and an error.
 
-Add it with `stet add PATH/TO/THIS/FOLDER kernel/execve`.
+The process is simulated, so the package doesn't run code, resolve paths or deliver signals. Its
+executables are in TOY, an invented format that `link` writes and src/executable.stet describes. The
+new stack has the System V layout, which is drawn in src/stack.stet.
+
+## Replacing a program
+In your own project, run `stet add PATH/TO/THIS/FOLDER kernel/execve`, and put this in
+src/main.stet. Then run it with `stet run`.
 
 ```stet
 import kernel/execve { File, OpenError, Process, Program, Request, Section, first_thread }
@@ -11,7 +18,10 @@ import kernel/execve { File, OpenError, Process, Program, Request, Section, firs
 // Your file system goes here. It returns none only if there's no such file.
 fn open(path: [u8]) -> File? fails OpenError {
   match try path.utf8() {
-    "/sh" => File(execve.link(0x1000, [Section { address: 0x1000, access: :code, contents: "sh" }]))
+    "/sh" => File(execve.link(0x1000, [
+      Section { address: 0x1000, access: :code, contents: "sh" },
+      Section { address: 0x3000, access: :writable, contents: "", zeros: 4096 },
+    ]))
     "/hello" => File(copy "#!/sh -e\n".bytes)
     "/on-a-bad-disk" => fail :io
     else => none
@@ -21,20 +31,31 @@ fn open(path: [u8]) -> File? fails OpenError {
 fn main() {
   var process = Process(1, Program.load(Request { path: "/sh", arguments: ["sh"] }, open))
   request = Request { path: "/hello", arguments: ["hello", "world"] }
-  released = process.exec(first_thread, request, open)
+  thread = process.exec(first_thread, request, open).new_thread
 
   // This prints "thread 2".
-  Console.print("thread {Int(released.new_thread)}")
+  Console.print("thread {Int(thread)}")
 
   // This prints "/sh -e /hello world".
   Console.print(process.program.stack.arguments().map(word => word.utf8_lossy()).join(" "))
 }
 ```
 
+Each script replaces the first argument with its header's words and its own path. The new program
+has one thread, at its entry point, with the caller's blocked and pending signals. The process keeps
+its id, its unmarked descriptors, and its ignored and pending signals.
+
 `exec` returns the old program and the descriptors that it closed, for you to release. It also gives
-`new_thread`, the id of the new program's thread, since the caller's id has gone with its siblings'.
-It fails with a `Refusal`, which has a message and an `errno()` such as `E2BIG`. A message is safe
-to print: it shows a path's backslashes, and its bytes outside 0x20 to 0x7e, in hex, as in
+`new_thread`, which is the next unused id, since the caller's id has gone with its siblings'.
+
+`exec` can't borrow strings from the process that it changes. To pass those on, use `exec_at`, or
+call its two halves: `Program.load`, and then `process.switch_to(thread, program)`.
+
+`stet run demo/main.stet` shows a refused call, a successful one, and the stack that it built.
+
+## Refusals and limits
+A call fails with a `Refusal`, which has a message and an `errno()` such as `E2BIG`. A message is
+safe to print: it shows a path's backslashes, and its bytes outside 0x20 to 0x7e, in hex, as in
 `/sh\x0d`. The refusal itself holds the path's own bytes.
 
 If `open` fails, the call is refused as `cannot_open`, with that error's `errno()` and the path that
@@ -51,10 +72,25 @@ and `argument_bytes` has no ceiling. It's your kernel's choice, so give no more 
 `exec` puts no limit on its path, and copies it, since that path comes from your kernel. A running
 program's path is limited by `exec_at`.
 
-`exec` can't borrow strings from the process that it changes. To pass those on, use `exec_at`, or
-call its two halves: `Program.load`, and then `process.switch_to(thread, program)`.
+## Steps around the point of no return
+`exec` stops siblings where they are. If your threads really run at once, take its steps yourself,
+as demo/race.stet does on several cores. None waits for a thread. `Program.load` needs no lock.
+`Program.load_at` reads memory that siblings may write, so hold the lock or give it a copy.
 
-demo/main.stet shows a refused call, a successful one, and the stack that it built.
+| Step | What it does | What can go wrong |
+|-|-|-|
+| `Program.load(request, open)` | Checks the files and the arguments, and builds the new memory | A bad file, or bad arguments |
+| `process.begin_exec(thread, program)` | **Passes the point of no return**, and returns the id that the new program's thread will have | Another thread got there first |
+| `process.exit_thread(sibling)` | Retires a sibling and clears its exit word. The sibling calls it once it sees `must_stop` | Nothing, unless it has gone already |
+| `process.finish_exec()` | Clears the winner's exit word, swaps the program, closes descriptors and resets handlers. It returns none until the last sibling has gone | Nothing |
+
+Call `finish_exec` after `begin_exec` and after every exit, since nothing else completes the
+replacement. Until it's finished, the winner works under its old id, and the new id names no thread.
+After that, a call that names any old thread gets `ESRCH`.
+
+`process.must_stop(thread)` is true for a sibling that a replacement is waiting for, and for every
+thread that has gone, however it went, even a winner's old id. One that has gone has nothing left to
+do but stop, and its `exit_thread` gets `ESRCH`. It's false for an id that no thread has had.
 
 ## Descriptors and signals
 When a thread asks for a change, use the call that names it. A thread that isn't live gets `ESRCH`,
@@ -93,11 +129,14 @@ saved, such as the one that a replacement hands back. For fresh memory, load it 
 
 ## Exit words
 A thread can name four bytes that become zero when it goes, which is how a thread library joins it.
+These lines can go at the end of the example's `main`.
 
 ```stet
-process.set_exit_word(thread, 0x3000)
-word = process.exit_word(thread)  // Ask first, since a thread that has gone has none.
-process.exit_thread(thread)  // The word now reads 0, so wake whoever waits on it.
+sibling = process.spawn(thread, execve.Thread { instruction_pointer: 0x1000, stack_pointer: 0 })
+process.set_exit_word(sibling, 0x3100)
+word = process.exit_word(sibling)  // Ask first, since a thread that has gone has none.
+process.exit_thread(sibling)
+if word is some(address) { Console.print("wake whoever waits at 0x{address.hex(1)}") }
 ```
 
 Every thread starts with none. The last word named counts, and address 0 means none. Naming changes
@@ -111,138 +150,53 @@ write does, so clearing it takes no memory and can't fail.
 ## Replacing by address
 `exec_at` takes what a real program passes: the addresses of a path, of a list of arguments and of a
 list for the environment. A string ends at a zero byte. A list is 8-byte little-endian pointers that
-end at a 0, and a list at address 0 is empty. Each string goes straight to the new stack.
+end at a 0, and a list at address 0 is empty. Each string goes straight to the new stack. These
+lines can go at the end of the example's `main` too.
 
 ```stet
 process.write(thread, 0x3000, "/hello\0")
 process.write(thread, 0x3008, u64(0x3000).le_bytes())
-released = process.exec_at(thread, Addresses { path: 0x3000, arguments: 0x3008 }, open)
+process.exec_at(thread, execve.Addresses { path: 0x3000, arguments: 0x3008 }, open)
 ```
 
 Any `u64` is safe to pass. A byte that's needed and can't be read gives `EFAULT` with its address,
 and a path with no zero in its first 4,096 bytes gives `ENAMETOOLONG`. NOTES.md says which refusal
 comes first. The loading step alone is `Program.load_at(process.program, addresses, open)`.
 
-## The point of no return
-`exec` stops siblings where they are. If your threads really run at once, take its steps yourself,
-as demo/race.stet does on several cores. None waits for a thread. `Program.load` needs no lock.
-`Program.load_at` reads memory that siblings may write, so hold the lock or give it a copy.
-
-| Step | What it does | What can go wrong |
-|-|-|-|
-| `Program.load(request, open)` | Checks the files and the arguments, and builds the new memory | A bad file, or bad arguments |
-| `process.begin_exec(thread, program)` | **Passes the point of no return**, and returns the id that the new program's thread will have | Another thread got there first |
-| `process.exit_thread(sibling)` | Retires a sibling and clears its exit word. The sibling calls it once it sees `must_stop` | Nothing, unless it has gone already |
-| `process.finish_exec()` | Clears the winner's exit word, swaps the program, closes descriptors and resets handlers. It returns none until the last sibling has gone | Nothing |
-
-Call `finish_exec` after `begin_exec` and after every exit, since nothing else completes the
-replacement. Until it's finished, the winner works under its old id, and the new id names no thread.
-After that, a call that names any old thread gets `ESRCH`.
-
-`process.must_stop(thread)` is true for a sibling that a replacement is waiting for, and for every
-thread that has gone, however it went, even a winner's old id. One that has gone has nothing left to
-do but stop, and its `exit_thread` gets `ESRCH`. It's false for an id that no thread has had.
-
-Executables are in TOY, an invented format that `link` writes and src/executable.stet describes.
-The stack has the System V layout, which is drawn in src/stack.stet. The package doesn't run code,
-resolve paths or deliver signals.
-
 ## What's proved
-`exec` and `exec_at` always refuse a thread that isn't live, and any call while a replacement is
-under way. The rules below on which requests they accept, and which refusal they give, are for all
-other calls.
+Each function's own claims say exactly what's proved of it, and proved.stet has those that span
+several calls. In short, they say the following.
 
-**Loading**
-- `Program.load` succeeds just when the request is good: its limits are valid, its path leads
-  through any number of scripts to a valid TOY file, they can all be opened and may be executed, no
-  segment reaches the stack, and the strings fit in the limit and have no zero byte. So does `exec`.
-- Any numbers make a `Limits`, with no panic. Limits that aren't valid are refused as `bad_limits`.
-  Unless you give it, the room for arguments is a quarter of the stack, but at most 6 MiB.
-- If the limits are valid, the path leads to a valid executable and the strings are over the limit,
-  the refusal is `too_large`. `begin_exec` needs a loaded program, so no thread is stopped first.
-- A path is only reported as missing if `open` returns none for it. A `cannot_open` holds a path
-  that `open` fails on, and the error that it fails with.
-- The program has the executable's entry point, segments and bytes. No segment lies on page zero,
-  on another segment or under the stack.
-- A plain executable gets exactly the arguments that were given. For each script, the first argument
-  is replaced by the header's words and the script's path (src/chain_spec.stet has the rule). The
-  environment is never changed.
-- The stack has those strings byte for byte and in order, each with its pointer. The rest is its
-  fixed words and under 16 bytes of padding. Its auxiliary vector has the page size and the real
-  entry point. What `arguments()` and `environment()` return is those strings.
-- No limits, damaged file, failure of `open` or loop of scripts can make `exec` panic or hang.
+- **A refused call leaves the process exactly as it was,** with all its threads.
+- **Exactly one thread proceeds.** If no replacement is under way and two live threads call
+  `begin_exec`, the first is accepted and the second is refused, whatever calls come between.
+- **Just the good requests are accepted.** `exec` needs a live thread, no replacement under way,
+  valid limits, and a path with no zero byte that leads through runnable files to a valid TOY file.
+  Given those, strings that are over the limit are refused as `too_large`, and others are accepted
+  unless one has a zero byte or a segment reaches the stack.
+- **The new program is the one that was asked for.** It has the executable's entry point and
+  segments, none of which lies under the stack. Its stack has just the strings that it's meant to
+  get, byte for byte and in order, with their pointers, the page size and the real entry point.
+- **A call by address loads the strings that its addresses stand for.** It's accepted just when the
+  call with those strings would be, the path is short enough, and every byte that's needed can be
+  read. An `EFAULT` holds the first one that can't.
+- **A replacement keeps and drops what's said above,** whether it's whole or in steps. You get back
+  the old program and just the marked descriptors' files. The old program stays until `finish_exec`
+  finds the winner alone, and till then only its threads' writes and exit words change it.
+- **Nothing fails after the point of no return.** `finish_exec` and a live sibling's `exit_thread`
+  can't be refused, panic or hang. An exit takes no memory, and nor does installing the program.
+- **A thread that has gone never comes back, and is always told to stop.** Once a replacement has
+  finished, a call that names any old thread is refused, whatever calls come between.
+- **A write, `set_thread`, or a call on a descriptor or an action changes just what it names.** A
+  live thread's write is accepted just when every byte is in the stack or a writable segment, and
+  otherwise its `EFAULT` holds the lowest one that isn't.
+- **The call by which a thread goes clears the exit word that it last named,** and changes no byte
+  outside the exit words of the threads that go. Naming one changes no byte.
+- **No input can make `exec` or `exec_at` panic or hang,** whatever the limits, the files, the
+  addresses or the memory are. Nor can any address, descriptor or signal make `byte_at`, a lookup or
+  a call that names a thread panic.
 
-**Descriptors and signals**
-- `open_descriptor`, `close_descriptor` and `set_action` give `ESRCH` for a thread that isn't live,
-  or else `EBADF` for a negative descriptor and `EINVAL` for a signal outside 1 to 64. A call that's
-  refused changes nothing, and looking up such a number finds nothing.
-- Otherwise they succeed, and change just that descriptor or action. The first two return the
-  descriptor that was there.
-- No descriptor, signal or handler can make those calls or a lookup panic. Nor can any address in a
-  thread's registers, or one that you give to `byte_at`.
-
-**Writing**
-- A write succeeds just when its thread is live and each byte is in the stack or a writable segment.
-  Those bytes then read as they were written, and every other byte reads as before.
-- Otherwise it changes nothing, and gives `ESRCH` for a thread that isn't live, or else `EFAULT`
-  with the lowest address that can't be written. It never panics or hangs.
-- It never changes the file, code, read-only data, the stack that the strings are reported from, or
-  a program that's waiting to be installed. A program that's just been loaded has no writes.
-
-**Exit words**
-- Naming a word succeeds just when its thread is live, and the address is 0 or all four bytes can be
-  written. It changes no byte and no other thread's word, and never panics or hangs.
-- Otherwise it changes nothing, and gives `ESRCH` for a thread that isn't live, or else `EFAULT`
-  with the lowest address that can't be written.
-- A thread starts with no word, has the last one that it named while it lives, and then has none.
-- When a thread exits, its word becomes zero. The program that a replacement hands back has zeros in
-  the words of all the threads that it retired. Neither changes any other byte, and with no word the
-  program is exactly as it was. No other call makes a thread go.
-- Whatever calls come between naming and going, the call by which a thread goes leaves zeros in the
-  word that it last named.
-
-**By address** (src/pointers_spec.stet says which strings the addresses stand for)
-- `Program.load_at` succeeds just when the path is short enough, every byte that's needed can be
-  read, and the request with those strings is good. So does `exec_at`. The new program has the
-  executable and the strings, as under Loading.
-- An `EFAULT` holds the first byte that's needed and can't be read. If the limits are valid, the
-  path leads to a valid executable and the strings before any fault are over the limit, the refusal
-  is `too_large`.
-- `Program.load_at` gives `path_too_long` just when the limits are valid, and the path's first 4,096
-  bytes can be read and have no zero.
-- No addresses or contents of memory can make `exec_at` panic or hang.
-
-**Replacing** (what's said of `exec` holds for `exec_at` too)
-- A call that's refused leaves the process exactly as it was, with all its threads.
-- If no replacement is under way and two live threads call `begin_exec`, the first proceeds and the
-  second is refused, whatever calls come between, even those that finish the replacement.
-- `begin_exec` tells every sibling to stop, and changes nothing else.
-- A thread that has gone is told to stop, however it went and whatever calls follow. An id that no
-  thread has had isn't, even one that a waiting replacement has promised.
-- `spawn`, `set_thread` and `exit_thread` change only their one thread, except that an exit clears
-  its word. Any live thread can call `set_thread`, and any but the winner can exit, even while a
-  replacement waits. A thread that has gone never comes back.
-- Whatever calls follow `begin_exec`, the old program stays until a call of `finish_exec` finds the
-  winner alone. Till then only its threads' writes and exit words change it. That call installs the
-  winner's program, exactly as it was given.
-- The new program's thread has the next unused id, whether the replacement is whole or in steps.
-  That's the id that `begin_exec`, `finish_exec`, `switch_to` and `exec` give, and it names no
-  thread until the replacement is finished.
-- Once a replacement has finished, a call that names any thread of the old program, even the winner,
-  is refused and changes nothing, whatever calls come between.
-- `finish_exec` and a sibling's `exit_thread` can't fail, panic or hang. An exit takes no memory.
-  Nor does the part of `finish_exec` that clears words, swaps the program, closes descriptors and
-  resets handlers.
-- The new program has one thread, at its entry point, with the winner's blocked and pending signals.
-  It has all the unmarked descriptors and no others, no handlers, and the process's id and its
-  ignored and pending signals. You get back the old program and just the marked descriptors' files.
-- A replacement in steps keeps all that a whole `exec` keeps, from before `begin_exec` to after
-  `finish_exec`. If your threads change descriptors or signals in between, it's their last values
-  that count.
-
-proved.stet has the claims that are about several calls.
-
-**Where the proofs stop**
+### Where the proofs stop
 - They take `open` to be a fixed table, which may hold any files and errors. They don't cover an
   `open` that has effects, or that gives two answers for one path.
 - They take each call to run alone, so your lock has to see to that.
@@ -253,27 +207,26 @@ proved.stet has the claims that are about several calls.
 - They assume that a process doesn't use up 2^63 - 1 thread ids.
 
 ## What's only tested
-- Which refusal a call gets, and what it holds, beyond what's said above. That includes a failure of
-  `open` coming back as `cannot_open`.
-- That a call by address gets the very refusal that its strings would, and builds the very same
-  stack, and the order of its refusals beyond what's said above.
-- Each refusal's message and `errno()`, and that no path can put a control character in a message.
-- That bad limits and a path that can't be read are refused before any file is opened, and that none
-  is opened after `open` fails.
-- An `open` that has effects, and a file system that makes up endless scripts.
-- That the room for arguments and the largest file bound a call's memory, apart from its path,
-  however many scripts it follows and however many strings you pass.
-- That a call by address copies each string once and takes memory only for what's within the limit,
-  and that writes and exit words take memory for just the pages that they touch.
-- That the rest of `finish_exec` and `switch_to` doesn't allocate after the point of no return.
-- That the stack's padding is zeros.
-- The default stack size, `link` and `Descriptors.numbers`, and that `arguments()` and
-  `environment()` never panic.
-- The races on several cores, which are simulated in many orders.
+- Which refusal a call gets, in what order, and what it holds, is only partly proved. For example,
+  it's only tested that a failure of `open` comes back as `cannot_open`, and that a call by address
+  gets the very refusal, or the very stack, that its strings would.
+- Tests check each refusal's message and `errno()`, and that no path can put a control character in
+  a message.
+- They check that bad limits and a path that can't be read are refused before any file is opened,
+  and that none is opened after `open` fails. They also try an `open` that has effects, and a file
+  system that makes up endless scripts.
+- They check that the room for arguments and the largest file bound a call's memory, apart from its
+  path, that a call by address copies each string once, and that writes and exit words take memory
+  for just the pages that they touch.
+- They check that the rest of `finish_exec` and `switch_to`, around the installing, takes no memory
+  after the point of no return.
+- They cover the stack's padding being zeros, the default stack size, `link`, `Descriptors.numbers`,
+  and that `arguments()` and `environment()` don't panic.
+- The races on several cores are simulated in many orders.
 
 Five plain models check the proved rules a second way: one of the stack, one of loading from every
 file system of three files, one of writes, one of calls by address, and one of the whole process
-under interleaved calls.
+under interleaved calls. In this folder, `stet prove` runs the proofs and `stet test` the tests.
 
 ## Speed
 `stet build bench/main.stet -o tmp/bench` builds a benchmark. On one machine, a replacement took

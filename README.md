@@ -150,8 +150,8 @@ write does, so clearing it takes no memory and can't fail.
 ## Replacing by address
 `exec_at` takes what a real program passes: the addresses of a path, of a list of arguments and of a
 list for the environment. A string ends at a zero byte. A list is 8-byte little-endian pointers that
-end at a 0, and a list at address 0 is empty. Each string goes straight to the new stack. These
-lines can go at the end of the example's `main` too.
+end at a 0, and a list at address 0 is empty. Each string goes straight to the new stack.
+These lines can go at the end of the example's `main` too.
 
 ```stet
 process.write(thread, 0x3000, "/hello\0")

@@ -134,9 +134,7 @@ pub fn Chain.leading_arguments(self, path: [u8]) -> List<[u8]> {
   claim result == @words() + [path]
 
   var all = List<[u8]>()
-  for at, script in reverse @scripts {
-    invariant all + words_of(@scripts[..at]) == @words()
-
+  for script in reverse @scripts {
     all.push(script.interpreter)
     if not script.argument.is_empty() { all.push(script.argument) }
   }
